@@ -15,3 +15,33 @@ pub data Pair<T> { forward: T, backward: T }
 pub fn Pair.of(self, who: Traveler) -> edit T {
   if who is :forward { @forward } else { @backward }
 }
+
+pub table Day | title: Str {
+  monday      | "Monday"
+  tuesday     | "Tuesday"
+  wednesday   | "Wednesday"
+  thursday    | "Thursday"
+  friday      | "Friday"
+  saturday    | "Saturday"
+  sunday      | "Sunday"
+}
+
+pub type Hour = morning | afternoon | evening
+
+pub const hours_per_day = 3
+pub const days_per_week = 7
+pub const hours_per_week = days_per_week * hours_per_day
+
+// An hour of the calendar, counted from Monday morning.
+pub type Time = Int where 0 <= it < hours_per_week
+
+// The instant at which that hour begins. The last one is the end of the week.
+pub type Instant = Int where 0 <= it <= hours_per_week
+
+pub fn time_of(day: Day, hour: Hour) -> Time { Int(day) * hours_per_day + Int(hour) }
+
+pub fn day_of(time: Time) -> Day { Day.all[time / hours_per_day] }
+
+pub fn hour_of(time: Time) -> Hour { Hour.all[time % hours_per_day] }
+
+expect time_of(day_of(20), hour_of(20)) == 20 and day_of(20) == :sunday

@@ -1,0 +1,81 @@
+// The keepsakes, and what one hour's deeds do to one of them.
+import ./calendar { Pair, Traveler }
+
+pub table Keepsake | mender: Traveler {
+  harmonica        | :forward
+  flute            | :forward
+  fiddle           | :forward
+  spyglass         | :backward
+  locket           | :backward
+  camera           | :backward
+}
+
+pub type Verb = find | mend | use | give | receive
+
+// What one traveler does with one hour.
+pub type Deed = wait | handle(Verb, Keepsake)
+
+pub fn Deed.verb_for(self, keepsake: Keepsake) -> Verb? {
+  if self is :handle(verb, handled) and handled == keepsake { verb } else { none }
+}
+
+// If this is half of a handover, returns the half that the partner has to do in the same hour.
+pub fn Deed.counterpart(self) -> Deed? {
+  match self {
+    :handle(:give, keepsake) => :handle(:receive, keepsake)
+    :handle(:receive, keepsake) => :handle(:give, keepsake)
+    :handle(:find | :mend | :use, _) | :wait => none
+  }
+}
+
+// Where a keepsake is, and what shape it's in. It's hidden until it's found.
+pub type Standing = hidden | broken(Traveler) | whole(Traveler)
+
+pub fn Standing.holder(self) -> Traveler? {
+  match self {
+    :hidden => none
+    :broken(who) | :whole(who) => who
+  }
+}
+
+// What each traveler does to one keepsake in one hour.
+pub type Handling = Pair<Verb?>
+
+// Returns what the hour leaves, or none if it can't go that way.
+pub fn Keepsake.outcome(self, before: Standing, handling: Handling) -> Standing? {
+  // Nothing leaves a traveler's hands unless they give it and their partner receives it.
+  claim if result is some(after) and before.holder() is some(who) and after.holder() != who {
+    handling.of(who) == :give and handling.of(who.partner()) == :receive
+  }
+
+  // Only its mender makes a keepsake whole.
+  claim if result is some(:whole(_)) and before is not :whole(_) { handling.of(@mender) == :mend }
+
+  match (handling.forward, handling.backward) {
+    (none, none) => before
+    (some(verb), none) => @handle_alone(before, :forward, verb)
+    (none, some(verb)) => @handle_alone(before, :backward, verb)
+    (some(:give), some(:receive)) => hand_over(before, :forward)
+    (some(:receive), some(:give)) => hand_over(before, :backward)
+    (some(_), some(_)) => none
+  }
+}
+
+fn Keepsake.handle_alone(self, before: Standing, who: Traveler, verb: Verb) -> Standing? {
+  match verb {
+    :find if before == :hidden => :broken(who)
+    :mend if before == :broken(who) and who == @mender => :whole(who)
+    :use if before == :whole(who) => :broken(who)
+    else => none
+  }
+}
+
+fn hand_over(before: Standing, giver: Traveler) -> Standing? {
+  if before.holder() != giver { return none }
+  if before is :whole(_) { :whole(giver.partner()) } else { :broken(giver.partner()) }
+}
+
+// Deeds that can't be done leave the keepsake as it was.
+pub fn Keepsake.after(self, before: Standing, handling: Handling) -> Standing {
+  @outcome(before, handling) else before
+}
