@@ -1,0 +1,110 @@
+// The record of one week. It's written out of order, but each traveler's hour is written only once.
+import bytes { Bytes }
+import ./calendar { Instant, Pair, Time, Traveler, hours_per_week }
+import ./keepsakes { Deed, Handling, Keepsake, Standing, Verb }
+
+pub data Event { time: Time, who: Traveler, deed: Deed }
+
+pub type History { hours: [Pair<Deed?>; hours_per_week] }
+  claim every method { @preserves(old self) }
+
+pub History is Bytes
+
+pub fn History.new() -> History {
+  History { hours: [Pair<Deed?> { forward: none, backward: none }; hours_per_week] }
+}
+
+// Returns none if that hour is still unwritten.
+pub fn History.deed(self, time: Time, who: Traveler) -> Deed? { @hours[time].of(who) }
+
+pub fn History.record(edit self, event: Event) {
+  require @deed(event.time, event.who) is none
+  claim @deed(event.time, event.who) == event.deed
+
+  @hours[event.time].of(event.who) = event.deed
+}
+
+// Whether everything that `earlier` records is recorded here too, unchanged.
+pub fn History.preserves(self, earlier: History) -> Bool {
+  every time in 0..hours_per_week {
+    Traveler.all.all(
+      who => earlier.deed(time, who) is none or @deed(time, who) == earlier.deed(time, who)
+    )
+  }
+}
+
+// ## A keepsake's history
+
+pub fn History.verb(self, time: Time, who: Traveler, keepsake: Keepsake) -> Verb? {
+  (try @deed(time, who)).verb_for(keepsake)
+}
+
+pub fn History.handling(self, time: Time, keepsake: Keepsake) -> Handling {
+  Pair { forward: @verb(time, :forward, keepsake), backward: @verb(time, :backward, keepsake) }
+}
+
+pub spec fn History.replay(self, keepsake: Keepsake, until: Instant) -> Standing {
+  if until == 0 { return :hidden }
+  keepsake.after(@replay(keepsake, until - 1), @handling(until - 1, keepsake))
+}
+
+// Where a keepsake is at that instant, if nothing is done in the unwritten hours.
+pub fn History.standing(self, keepsake: Keepsake, at: Instant) -> Standing {
+  claim result == @replay(keepsake, at)
+
+  var standing = Standing.hidden
+  for time in 0..at {
+    invariant standing == @replay(keepsake, time)
+
+    standing = keepsake.after(standing, @handling(time, keepsake))
+  }
+
+  standing
+}
+
+// Whether an event takes place when the week is played through from Monday morning.
+pub spec fn History.happens(self, event: Event) -> Bool {
+  :handle(_, keepsake) = event.deed else return true
+  keepsake.outcome(@replay(keepsake, event.time), @handling(event.time, keepsake)) is not none
+}
+
+pub spec fn History.is_consistent(self) -> Bool {
+  every time: Time, who: Traveler {
+    if @deed(time, who) is some(deed) { @happens(Event { time, who, deed }) }
+  }
+}
+
+// ## One traveler's account
+
+pub spec fn History.says_carried(self, who: Traveler, keepsake: Keepsake, at: Instant) -> Bool {
+  if at == 0 { return false }
+  verb = @verb(at - 1, who, keepsake) else return @says_carried(who, keepsake, at - 1)
+  verb is not :give
+}
+
+// Whether a traveler has a keepsake at that instant, going by their own deeds alone.
+pub fn History.carries(self, who: Traveler, keepsake: Keepsake, at: Instant) -> Bool {
+  claim result == @says_carried(who, keepsake, at)
+
+  var is_carried = false
+  for time in 0..at {
+    invariant is_carried == @says_carried(who, keepsake, time)
+
+    if @verb(time, who, keepsake) is some(verb) { is_carried = verb is not :give }
+  }
+
+  is_carried
+}
+
+// **One place.** The two travelers never both have a keepsake by their own accounts, and each
+// account agrees with the keepsake's history.
+pub proof fn is_in_one_place(history: History, keepsake: Keepsake, at: Instant) {
+  require history.is_consistent()
+  claim not (history.says_carried(:forward, keepsake, at)
+    and history.says_carried(:backward, keepsake, at))
+  claim every who: Traveler {
+    history.says_carried(who, keepsake, at) == (history.replay(keepsake, at).holder() == who)
+  }
+
+  if at > 0 { is_in_one_place(history, keepsake, at - 1) }
+}
