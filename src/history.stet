@@ -33,6 +33,10 @@ pub fn History.preserves(self, earlier: History) -> Bool {
   }
 }
 
+pub spec fn History.is_complete(self) -> Bool {
+  every time: Time, who: Traveler { @deed(time, who) is not none }
+}
+
 // ## A keepsake's history
 
 pub fn History.verb(self, time: Time, who: Traveler, keepsake: Keepsake) -> Verb? {
@@ -66,6 +70,13 @@ pub fn History.standing(self, keepsake: Keepsake, at: Instant) -> Standing {
 pub spec fn History.happens(self, event: Event) -> Bool {
   :handle(_, keepsake) = event.deed else return true
   keepsake.outcome(@replay(keepsake, event.time), @handling(event.time, keepsake)) is not none
+}
+
+// Whether all that's done to a keepsake before that instant takes place.
+pub spec fn History.is_sound(self, keepsake: Keepsake, until: Instant) -> Bool {
+  every time in 0..until {
+    keepsake.outcome(@replay(keepsake, time), @handling(time, keepsake)) is not none
+  }
 }
 
 pub spec fn History.is_consistent(self) -> Bool {
