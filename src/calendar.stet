@@ -45,3 +45,24 @@ pub fn day_of(time: Time) -> Day { Day.all[time / hours_per_day] }
 pub fn hour_of(time: Time) -> Hour { Hour.all[time % hours_per_day] }
 
 expect time_of(day_of(20), hour_of(20)) == 20 and day_of(20) == :sunday
+
+// The hour that a traveler comes to after living so many. Both live a day from morning to evening.
+pub fn Traveler.time_after(self, hours_lived: Time) -> Time {
+  if self is :forward { return hours_lived }
+  (days_per_week - 1 - hours_lived / hours_per_day) * hours_per_day + hours_lived % hours_per_day
+}
+
+expect [0, 2, 3, 20].map(lived => Traveler.backward.time_after(lived)) == [18, 20, 15, 2]
+
+// How many hours a traveler lives before that one.
+pub fn Traveler.hours_before(self, time: Time) -> Time {
+  claim @time_after(result) == time
+
+  @time_after(time)  // Reversing the days twice puts them back.
+}
+
+// The traveler who writes an hour first. They reach Thursday together, and take turns there.
+pub fn leader(time: Time) -> Traveler {
+  is_forward = time < time_of(:thursday, :morning) or time == time_of(:thursday, :afternoon)
+  if is_forward { :forward } else { :backward }
+}

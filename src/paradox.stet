@@ -13,9 +13,9 @@ const all_standings: [Standing; 5] = [
 
 const any_verb: [Verb?; 6] = [none, :find, :mend, :use, :give, :receive]
 
-// Returns the earliest recorded event that can't happen. Within an hour, `first` is looked at
-// first.
-pub fn find(week: History, first: Traveler) -> Event? {
+// Returns the earliest recorded event that can't happen. Of two in one hour, it's the one that was
+// written first.
+pub fn find(week: History) -> Event? {
   // **No false paradox.**
   claim if result is some(event) { is_impossible(week, event) }
 
@@ -29,6 +29,7 @@ pub fn find(week: History, first: Traveler) -> Event? {
       }
     }
 
+    first = calendar.leader(time)
     if impossible_event(week, time, first) is some(event) { return event }
     if impossible_event(week, time, first.partner()) is some(event) { return event }
   }

@@ -1,6 +1,6 @@
 import ./samples { event, history_of }
 
-fn paradox_in(events: [Str]) -> Event? { find(history_of(events), :backward) }
+fn paradox_in(events: [Str]) -> Event? { find(history_of(events)) }
 
 test "an event isn't a paradox while there's time to bring it about" {
   expect paradox_in(["sunday morning backward: use flute"]) is none

@@ -4,4 +4,13 @@ pub table Refusal | message: Str {
   bad_name        | "A name is one word, of up to 20 letters."
   server_full     | "This server has no room for another game."
   seat_taken      | "That game already has its two players."
+  game_over       | "The week is over. Type week to read it again."
+  partner_to_move | "You have to wait for your partner."
+  cannot_find     | "Its hiding place is empty. One of you has found it by now."
+  not_mender      | "Only your partner knows how to mend that."
+  cannot_mend     | "There's no way that you could have that, broken, by now."
+  cannot_use      | "There's no way that you could have that, mended, by now."
+  cannot_give     | "There's no way that you could have that by now."
+  cannot_receive  | "There's no way that your partner could have that by now."
+  hour_spent      | "Your partner has lived this hour already, and nothing changed hands."
 }

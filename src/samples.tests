@@ -1,5 +1,6 @@
 // Helpers for writing out weeks in tests.
 import ./calendar { Day, Hour, Traveler }
+import ./game { Game }
 import ./history { Event, History }
 import ./keepsakes { Deed, Keepsake, Verb }
 
@@ -35,3 +36,34 @@ pub fn history_of(events: [Str]) -> History {
 
   week
 }
+
+// Plays a traveler's next deeds, such as "find flute, wait".
+pub fn live(edit played: Game, who: Traveler, deeds: Str) {
+  for text in deeds.split(',') { played.play(who, deed(text)) }
+}
+
+// Plays on to the end of a turn, doing the deeds in `plan` and otherwise waiting.
+pub fn follow(edit played: Game, plan: History, turns: Int) {
+  while played.turns_finished() < turns {
+    for who in Traveler.all {
+      if played.hour_to_play(who) is some(time) {
+        played.play(who, plan.deed(time, who) else :wait)
+      }
+    }
+  }
+}
+
+pub fn game_after(turns: Int, events: [Str]) -> Game {
+  var played = Game()
+  follow(edit played, history_of(events), turns)
+  played
+}
+
+// The flute is played on Sunday before anyone has found it.
+pub const flute_story: [Str] = [
+  "sunday evening backward: use flute",
+  "friday evening backward: receive flute",
+  "friday morning forward: find flute",
+  "friday afternoon forward: mend flute",
+  "friday evening forward: give flute",
+]

@@ -1,0 +1,118 @@
+// One game: whose move it is, what a move does, and how it ends.
+import bytes { Bytes }
+import ./calendar { Instant, Time, Traveler, hours_per_day, hours_per_week }
+import ./history { Event, History }
+import ./keepsakes { Deed, Verb }
+import ./paradox
+import ./refusal { Refusal }
+
+pub type Game { pub readonly week: History }
+  // **The record stands.** No move changes an event that's been recorded.
+  claim every method { @week.preserves(old @week) }
+
+pub Game is Bytes
+
+pub fn Game.new() -> Game { Game { week: History() } }
+
+pub type Ending = consistent | paradox(Event)
+
+// Returns none while the game goes on.
+pub fn Game.ending(self) -> Ending? {
+  claim if result is some(:paradox(event)) { paradox.is_impossible(@week, event) }
+  claim if result is some(:consistent) { @week.is_complete() and @week.is_consistent() }
+
+  if paradox.find(@week) is some(event) { return :paradox(event) }
+  if @now(:forward) is none and @now(:backward) is none { :consistent } else { none }
+}
+
+// ## Turns
+
+pub fn Game.hours_lived(self, who: Traveler) -> Instant {
+  claim @has_lived(who, result)
+  claim result == hours_per_week or @week.deed(who.time_after(result), who) is none
+
+  for lived in 0..hours_per_week {
+    invariant @has_lived(who, lived)
+
+    if @week.deed(who.time_after(lived), who) is none { return lived }
+  }
+
+  hours_per_week
+}
+
+spec fn Game.has_lived(self, who: Traveler, hours: Int) -> Bool {
+  every time: Time {
+    if who.hours_before(time) < hours { @week.deed(time, who) is not none }
+  }
+}
+
+// The hour that a traveler has come to, or none if they've lived the whole week.
+pub fn Game.now(self, who: Traveler) -> Time? { who.time_after(try Time.of(@hours_lived(who))) }
+
+// A turn is a day each, and neither traveler wakes until both have finished the turn before.
+pub fn Game.turns_finished(self) -> Int {
+  min(@hours_lived(:forward), @hours_lived(:backward)) / hours_per_day
+}
+
+// The hour that a traveler may write now, unless the game has ended.
+pub fn Game.hour_to_play(self, who: Traveler) -> Time? {
+  claim if result is some(time) { @week.deed(time, who) is none }
+
+  time = try @now(who)
+  is_awake = @hours_lived(who) / hours_per_day == @turns_finished()
+  is_next = calendar.leader(time) == who or @week.deed(time, who.partner()) is not none
+  if is_awake and is_next { time } else { none }
+}
+
+// **Never stuck.**
+pub proof fn someone_can_move(game: Game) {
+  claim game.ending() is not none
+    or game.hour_to_play(:forward) is not none
+    or game.hour_to_play(:backward) is not none
+}
+
+// ## Moves
+
+pub fn Game.play(edit self, who: Traveler, deed: Deed) {
+  claim if fails { identical(self, old self) }
+  claim if (old self).ending() is not none or (old self).hour_to_play(who) is none {
+    fails
+  } else {
+    succeeds or deed is not :wait
+  }
+
+  // A move writes nothing but the mover's own deed, in the hour that they've come to.
+  claim every time: Time, writer: Traveler {
+    @week.deed(time, writer) == (old @week).deed(time, writer)
+      or (writer == who and (old self).hour_to_play(who) == time and @week.deed(time, who) == deed)
+  }
+
+  if @ending() is not none { fail Refusal.game_over }
+  time = @hour_to_play(who) else fail Refusal.partner_to_move
+  event = Event { time, who, deed }
+  var draft = @week
+  draft.record(event)
+  if refusal_of(draft, event) is some(refusal) { fail refusal }
+  @week = draft
+}
+
+// A deed that can't be done is refused at no cost. But in an hour when a handover is owed, any
+// wrong deed breaks the partner's record, and refusing those would let a player guess for free.
+fn refusal_of(draft: History, event: Event) -> Refusal? {
+  :handle(verb, keepsake) = event.deed else return none
+  if verb is :mend and keepsake.mender != event.who { return :not_mender }
+  if draft.deed(event.time, event.who.partner()) is some(partner_deed) {
+    if partner_deed.counterpart() is not none { return none }
+    if event.deed.counterpart() is not none { return :hour_spent }
+  }
+
+  if paradox.impossible_event(draft, event.time, event.who) is none { none } else { cannot(verb) }
+}
+
+table cannot(verb: Verb) -> Refusal {
+  :find    => :cannot_find
+  :mend    => :cannot_mend
+  :use     => :cannot_use
+  :give    => :cannot_give
+  :receive => :cannot_receive
+}
