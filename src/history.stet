@@ -17,6 +17,18 @@ pub fn History.new() -> History {
 // Returns none if that hour is still unwritten.
 pub fn History.deed(self, time: Time, who: Traveler) -> Deed? { @hours[time].of(who) }
 
+// All that's recorded, in the order of the calendar.
+pub fn History.events(self) -> List<Event> {
+  var events = List<Event>()
+  for time in 0..hours_per_week {
+    for who in Traveler.all {
+      if @deed(time, who) is some(deed) { events.push(Event { time, who, deed }) }
+    }
+  }
+
+  events
+}
+
 pub fn History.record(edit self, event: Event) {
   require @deed(event.time, event.who) is none
   claim @deed(event.time, event.who) == event.deed

@@ -15,6 +15,9 @@ pub type Verb = find | mend | use | give | receive
 // What one traveler does with one hour.
 pub type Deed = wait | handle(Verb, Keepsake)
 
+pub const all_deeds: List<Deed> =
+  Keepsake.all.flat_map(keepsake => Verb.all.map(verb => Deed.handle(verb, keepsake))) + [:wait]
+
 pub fn Deed.verb_for(self, keepsake: Keepsake) -> Verb? {
   if self is :handle(verb, handled) and handled == keepsake { verb } else { none }
 }
