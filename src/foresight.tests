@@ -1,5 +1,6 @@
 import ./paradox
-import ./samples { flute_story, history_of }
+import ./model
+import ./samples { flute_story, history_of, scribble }
 
 expect can_be_finished(History())
 expect can_be_finished(history_of(flute_story))
@@ -17,4 +18,17 @@ test "a keepsake can go to its mender and back in the unwritten hours" {
   found = "monday morning forward: find locket"
   expect can_be_finished(history_of([found, "tuesday afternoon forward: use locket"]))
   expect not can_be_finished(history_of([found, "tuesday morning forward: use locket"]))
+}
+
+test "the search agrees with the model" {
+  watched = [keepsakes.Keepsake.flute, :fiddle, :locket]
+  var crowded = 0  // Weeks that can't be finished, but have no paradox yet.
+  for seed in 0..400 {
+    week = scribble(seed, watched)
+    is_possible = model.first_dead_end(week.events(), watched) is none
+    expect can_be_finished(week) == is_possible
+    if not is_possible and paradox.find(week) is none { crowded += 1 }
+  }
+
+  expect crowded >= 20
 }

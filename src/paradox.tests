@@ -1,4 +1,5 @@
-import ./samples { event, history_of }
+import ./model
+import ./samples { event, history_of, scribble }
 
 fn paradox_in(events: [Str]) -> Event? { find(history_of(events)) }
 
@@ -34,4 +35,17 @@ test "a handover is a paradox unless the partner does the other half" {
   expect paradox_in([receipt, "friday evening forward: give flute"]) is none
   wrong = each("wait", "give locket", "receive flute", "mend flute")
   expect paradox_in([receipt, "friday evening forward: {wrong}"]) == event(receipt)
+}
+
+test "a paradox is declared at the very hour where the model runs out of ways" {
+  watched = [Keepsake.flute, :locket]
+  var paradoxes = 0
+  for seed in 0..400 {
+    week = scribble(seed, watched)
+    dead_ends = watched.filter_map(keepsake => model.first_dead_end(week.events(), [keepsake]))
+    expect find(week)?.time == dead_ends.min()
+    if not dead_ends.is_empty() { paradoxes += 1 }
+  }
+
+  expect 80 < paradoxes < 320
 }

@@ -1,8 +1,10 @@
 // Helpers for writing out weeks in tests.
+import random
 import ./calendar { Day, Hour, Traveler }
 import ./game { Game }
 import ./history { Event, History }
 import ./keepsakes { Deed, Keepsake, Verb }
+import ./paradox
 
 // Reads a deed such as "find flute" or "wait".
 pub fn deed(text: Str) -> Deed {
@@ -67,3 +69,20 @@ pub const flute_story: [Str] = [
   "friday afternoon forward: mend flute",
   "friday evening forward: give flute",
 ]
+
+// A half-written week with just these keepsakes in it. Most events that would be a paradox are left
+// out, so that the week is close to the limit of what's possible, on one side or the other.
+pub fn scribble(seed: Int, among: [Keepsake]) -> History {
+  var rng = random.new(seed), week = History()
+  for _ in 0..rng.below(30) {
+    (time, who) = (rng.below(calendar.hours_per_week), Traveler.all[rng.below(2)])
+    if week.deed(time, who) is not none { continue }
+
+    busy = Deed.handle(Verb.all[rng.below(Verb.all.size)], among[rng.below(among.size)])
+    var draft = week
+    draft.record(Event { time, who, deed: if rng.chance(0.3) { :wait } else { busy } })
+    if paradox.find(draft) is none or rng.chance(0.1) { week = draft }
+  }
+
+  week
+}

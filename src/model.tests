@@ -1,0 +1,71 @@
+// A slow model of the rules, which shares only plain types with the code. It follows every way that
+// the unwritten hours could go.
+import ./calendar { Traveler }
+import ./history { Event }
+import ./keepsakes { Deed, Keepsake, Verb }
+
+data Thing { keepsake: Keepsake, holder: Traveler? = none, is_mended: Bool = false }
+
+// Returns the first hour that no course of events gets through, looking only at these keepsakes.
+pub fn first_dead_end(events: [Event], watched: [Keepsake]) -> Int? {
+  var courses = Set.of([watched.map(keepsake => Thing { keepsake })])
+  for time in 0..21 {
+    var next = Set<List<Thing>>()
+    for forward in deeds_at(events, watched, time, :forward) {
+      for backward in deeds_at(events, watched, time, :backward) {
+        if not go_together(forward, backward) or not go_together(backward, forward) { continue }
+        for things in courses {
+          if things.all(
+            thing => thing.allows(:forward, forward) and thing.allows(:backward, backward)
+          ) {
+            next.add(things.map(thing => thing.after(:forward, forward).after(:backward, backward)))
+          }
+        }
+      }
+    }
+
+    if next.is_empty() { return time }
+    courses = next
+  }
+
+  none
+}
+
+fn deeds_at(events: [Event], watched: [Keepsake], time: Int, who: Traveler) -> List<Deed> {
+  possible =
+    watched.flat_map(keepsake => Verb.all.map(verb => Deed.handle(verb, keepsake))) + [:wait]
+  recorded =
+    events.first_where(event => event.time == time and event.who == who) else return possible
+  [if possible.has(recorded.deed) { recorded.deed } else { :wait }]
+}
+
+fn go_together(mine: Deed, theirs: Deed) -> Bool {
+  match mine {
+    :wait => true
+    :handle(:give, keepsake) => theirs == :handle(:receive, keepsake)
+    :handle(:receive, keepsake) => theirs == :handle(:give, keepsake)
+    :handle(_, keepsake) => not (theirs is :handle(_, other) and other == keepsake)
+  }
+}
+
+fn Thing.allows(self, who: Traveler, deed: Deed) -> Bool {
+  :handle(verb, keepsake) = deed else return true
+  is_instrument = keepsake is :harmonica | :flute | :fiddle
+  keepsake != @keepsake or match verb {
+    :find => @holder is none
+    :mend => @holder == who and not @is_mended and is_instrument == (who is :forward)
+    :use => @holder == who and @is_mended
+    :give => @holder == who
+    :receive => true
+  }
+}
+
+fn Thing.after(self, who: Traveler, deed: Deed) -> Thing {
+  :handle(verb, keepsake) = deed else return self
+  if keepsake != @keepsake { return self }
+  match verb {
+    :find | :receive => Thing { ..self, holder: who }
+    :mend | :use => Thing { ..self, is_mended: verb is :mend }
+    :give => self
+  }
+}
