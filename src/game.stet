@@ -1,12 +1,20 @@
 // One game: whose move it is, what a move does, and how it ends.
 import bytes { Bytes }
 import ./calendar { Instant, Time, Traveler, hours_per_day, hours_per_week }
+import ./foresight
 import ./history { Event, History }
 import ./keepsakes { Deed, Verb }
 import ./paradox
 import ./refusal { Refusal }
 
-pub type Game { pub readonly week: History }
+pub const max_deja_vus = 3
+
+// A second chance. The attempt would have doomed the week, so it wasn't recorded. `endangered` is
+// the event that couldn't have happened, or none if there would only have been too few free hours.
+pub data DejaVu { attempt: Event, endangered: Event? }
+
+pub type Game { pub readonly week: History, pub readonly deja_vus: List<DejaVu> = [] }
+  where deja_vus.size <= max_deja_vus
   // **The record stands.** No move changes an event that's been recorded.
   claim every method { @week.preserves(old @week) }
 
@@ -73,6 +81,8 @@ pub proof fn someone_can_move(game: Game) {
 
 // ## Moves
 
+pub fn Game.deja_vus_left(self) -> Int { max_deja_vus - @deja_vus.size }
+
 pub fn Game.play(edit self, who: Traveler, deed: Deed) {
   claim if fails { identical(self, old self) }
   claim if (old self).ending() is not none or (old self).hour_to_play(who) is none {
@@ -87,12 +97,29 @@ pub fn Game.play(edit self, who: Traveler, deed: Deed) {
       or (writer == who and (old self).hour_to_play(who) == time and @week.deed(time, who) == deed)
   }
 
+  // A move is either recorded or costs one deja vu, so every game comes to an end.
+  claim if succeeds and (old self).hour_to_play(who) is some(time) {
+    (@week.deed(time, who) == deed and @deja_vus == old @deja_vus)
+      or (@week == old @week and @deja_vus.size == old @deja_vus.size + 1)
+  }
+
+  // Nobody loses while they have a second chance.
+  claim if succeeds and old @deja_vus.size < 3 { @ending() is not some(:paradox(_)) }
+
   if @ending() is not none { fail Refusal.game_over }
   time = @hour_to_play(who) else fail Refusal.partner_to_move
   event = Event { time, who, deed }
   var draft = @week
   draft.record(event)
   if refusal_of(draft, event) is some(refusal) { fail refusal }
+
+  if @deja_vus_left() > 0 {
+    endangered = paradox.find(draft)
+    if endangered is not none or not foresight.can_be_finished(draft) {
+      return @deja_vus.push(DejaVu { attempt: event, endangered })
+    }
+  }
+
   @week = draft
 }
 

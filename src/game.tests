@@ -1,4 +1,4 @@
-import ./samples { event, flute_story, game_after, live }
+import ./samples { event, flute_story, follow, game_after, history_of, live }
 
 test "neither traveler starts a day until both have finished the one before" {
   var game = game_after(0, [])
@@ -25,9 +25,37 @@ test "a week whose obligations are met ends as one history" {
   expect game.play(each(Traveler.all), :wait) fails :game_over
 }
 
-test "a broken obligation ends the game, and names the partner's event" {
+test "a wrong guess costs a deja vu, and the hour can be played again" {
   var game = game_after(4, flute_story)
-  live(edit game, :forward, "find flute, mend flute")
+  live(edit game, :forward, "find flute, mend flute, give locket")
+  expect game.deja_vus == [
+    DejaVu {
+      attempt: event("friday evening forward: give locket"),
+      endangered: event("friday evening backward: receive flute"),
+    },
+  ]
+
+  follow(edit game, history_of(flute_story), 7)
+  expect game.ending() == :consistent and game.deja_vus_left() == 2
+}
+
+test "a crowded week costs deja vus, but is no paradox until one event can't happen" {
+  var game = game_after(0, [])
+  live(edit game, :forward, "wait, receive flute, receive locket, receive locket, receive locket")
+  expect game.deja_vus_left() == 0 and game.deja_vus.all(deja_vu => deja_vu.endangered is none)
+
+  live(edit game, :forward, "receive locket")
+  follow(edit game, History(), 6)
+  expect game.ending() is none
+  live(edit game, :backward, "find flute")
+  expect game.ending() is none
+  live(edit game, :backward, "give flute")
+  expect game.ending() == :paradox(event("monday evening forward: receive locket"))
+}
+
+test "with no deja vu left, a broken obligation ends the game, and names the partner's event" {
+  var game = game_after(4, flute_story)
+  live(edit game, :forward, "find flute, mend flute, wait, wait, wait")
   live(edit game, :forward, each("wait", "give locket", "use flute"))
   expect game.ending() == :paradox(event("friday evening backward: receive flute"))
   expect game.play(:backward, :wait) fails :game_over

@@ -47,11 +47,9 @@ pub fn live(edit played: Game, who: Traveler, deeds: Str) {
 // Plays on to the end of a turn, doing the deeds in `plan` and otherwise waiting.
 pub fn follow(edit played: Game, plan: History, turns: Int) {
   while played.turns_finished() < turns {
-    for who in Traveler.all {
-      if played.hour_to_play(who) is some(time) {
-        played.play(who, plan.deed(time, who) else :wait)
-      }
-    }
+    who: Traveler = if played.hour_to_play(:forward) is none { :backward } else { :forward }
+    time = played.hour_to_play(who) else panic("nobody can move")
+    played.play(who, plan.deed(time, who) else :wait)
   }
 }
 
