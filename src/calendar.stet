@@ -12,6 +12,14 @@ pub fn Traveler.partner(self) -> Traveler {
 // One value for each traveler.
 pub data Pair<T> { forward: T, backward: T }
 
+pub fn Pair.from(who: Traveler, take own: T, take partners: T) -> Pair<T> {
+  if who is :forward {
+    Pair { forward: own, backward: partners }
+  } else {
+    Pair { forward: partners, backward: own }
+  }
+}
+
 pub fn Pair.of(self, who: Traveler) -> edit T {
   if who is :forward { @forward } else { @backward }
 }
@@ -39,6 +47,8 @@ pub type Time = Int where 0 <= it < hours_per_week
 pub type Instant = Int where 0 <= it <= hours_per_week
 
 pub fn time_of(day: Day, hour: Hour) -> Time { Int(day) * hours_per_day + Int(hour) }
+
+pub fn Day.times(self) -> List<Time> { Hour.all.map(hour => time_of(self, hour)) }
 
 pub fn day_of(time: Time) -> Day { Day.all[time / hours_per_day] }
 

@@ -26,7 +26,5 @@ pub fn World.after(self, deeds: Pair<Deed>) -> World? {
 
 // Whether a traveler could do this, if their partner were willing.
 pub fn World.allows(self, who: Traveler, deed: Deed) -> Bool {
-  var deeds = Pair { forward: deed, backward: deed }
-  deeds.of(who.partner()) = deed.counterpart() else :wait
-  @after(deeds) is not none
+  @after(Pair.from(who, deed, deed.counterpart() else :wait)) is not none
 }
