@@ -1,13 +1,14 @@
 // The keepsakes, and what one hour's deeds do to one of them.
 import ./calendar { Pair, Traveler }
 
-pub table Keepsake | mender: Traveler {
-  harmonica        | :forward
-  flute            | :forward
-  fiddle           | :forward
-  spyglass         | :backward
-  locket           | :backward
-  camera           | :backward
+// A diary gives only a material, a mark or a scent. Each fits two keepsakes, and any two fit one.
+pub table Keepsake | mender: Traveler | material: Str | mark: Str | scent: Str {
+  harmonica        | :forward         | "brass"       | "swallow" | "cedar"
+  flute            | :forward         | "silver"      | "moon"    | "lavender"
+  fiddle           | :forward         | "walnut"      | "rose"    | "salt"
+  spyglass         | :backward        | "brass"       | "moon"    | "salt"
+  locket           | :backward        | "silver"      | "rose"    | "cedar"
+  camera           | :backward        | "walnut"      | "swallow" | "lavender"
 }
 
 pub type Verb = find | mend | use | give | receive
