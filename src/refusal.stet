@@ -4,6 +4,7 @@ pub table Refusal | message: Str {
   bad_name        | "A name is one word, of up to 20 letters."
   server_full     | "This server has no room for another game."
   seat_taken      | "That game already has its two players."
+  no_partner      | "Your partner hasn't joined yet."
   game_over       | "The week is over. Type week to read it again."
   partner_to_move | "You have to wait for your partner."
   cannot_find     | "Its hiding place is empty. One of you has found it by now."

@@ -4,9 +4,12 @@ import sha256
 import unicode
 import server/store
 import ./calendar { Pair, Traveler }
+import ./game { Game }
+import ./keepsakes { Deed }
 import ./refusal { Refusal }
+import ./wishes { Wish }
 
-pub const max_name_letters = 20
+const max_name_letters = 20
 
 // A name is printed on the partner's terminal, so it has nothing but letters.
 pub type Name = Text
@@ -14,11 +17,15 @@ pub type Name = Text
 
 data Seat { name: Name, key_hash: [u8; 32] }
 
-pub type Room { seats: Pair<Seat?> = Pair { forward: none, backward: none } }
+pub type Room {
+  seats: Pair<Seat?> = Pair { forward: none, backward: none },
+  wishes: Pair<List<Wish>>,  // Only `view` gives these out.
+  pub readonly game: Game,
+}
 
 pub Room is store.Row
 
-pub fn Room.new() -> Room { Room {} }
+pub fn Room.new(take dealt: Pair<List<Wish>>) -> Room { Room { wishes: dealt, game: Game() } }
 
 // A room's code invites a partner, and is short enough to read aloud.
 pub fn new_code() -> Text { codec.hex(Random.bytes(5)) }
@@ -35,4 +42,45 @@ pub fn Room.sit(edit self, who: Traveler, name: Name, key: Str) {
 
   if @seats.of(who) is not none { fail Refusal.seat_taken }
   @seats.of(who) = Seat { name, key_hash: sha256.sha256(key) }
+}
+
+pub fn Room.free_seat(self) -> Traveler? { Traveler.all.first_where(who => @seats.of(who) is none) }
+
+pub fn Room.seat_for(self, key: Str) -> Traveler? {
+  claim if result is some(who) { @seats.of(who)?.key_hash == sha256.sha256(key) }
+
+  hash = sha256.sha256(key)
+  Traveler.all.first_where(who => @seats.of(who)?.key_hash == hash)
+}
+
+pub fn Room.play(edit self, who: Traveler, deed: Deed) {
+  if @free_seat() is not none { fail Refusal.no_partner }
+  @game.play(who, deed)
+}
+
+// What one player's screen is made from.
+pub data View {
+  who: Traveler,
+  names: Pair<Name>,
+  game: Game,
+  wishes: List<Wish>,
+  partner_wishes: List<Wish>?,  // none until the game is over
+}
+
+pub fn View.partner_name(self) -> Str { @names.of(@who.partner()) }
+
+// Returns none until both seats are taken.
+pub fn Room.view(self, who: Traveler) -> View? {
+  // **Private wishes.**
+  claim if result is some(view) {
+    view.wishes == @wishes.of(who) and (view.partner_wishes is none) == (@game.ending() is none)
+  }
+
+  View {
+    who,
+    names: Pair { forward: (try @seats.forward).name, backward: (try @seats.backward).name },
+    game: @game,
+    wishes: @wishes.of(who),
+    partner_wishes: if @game.ending() is none { none } else { @wishes.of(who.partner()) },
+  }
 }

@@ -5,6 +5,7 @@ import ./game { Game }
 import ./history { Event, History }
 import ./keepsakes { Deed, Keepsake, Verb }
 import ./paradox
+import ./rooms { Room, View }
 
 // Reads a deed such as "find flute" or "wait".
 pub fn deed(text: Str) -> Deed {
@@ -47,10 +48,15 @@ pub fn live(edit played: Game, who: Traveler, deeds: Str) {
 // Plays on to the end of a turn, doing the deeds in `plan` and otherwise waiting.
 pub fn follow(edit played: Game, plan: History, turns: Int) {
   while played.turns_finished() < turns {
-    who: Traveler = if played.hour_to_play(:forward) is none { :backward } else { :forward }
-    time = played.hour_to_play(who) else panic("nobody can move")
-    played.play(who, plan.deed(time, who) else :wait)
+    move = next_move(played, plan)
+    played.play(move.who, move.deed)
   }
+}
+
+pub fn next_move(played: Game, plan: History) -> Event {
+  who: Traveler = if played.hour_to_play(:forward) is none { :backward } else { :forward }
+  time = played.hour_to_play(who) else panic("nobody can move")
+  Event { time, who, deed: plan.deed(time, who) else :wait }
 }
 
 pub fn game_after(turns: Int, events: [Str]) -> Game {
@@ -84,3 +90,24 @@ pub fn scribble(seed: Int, among: [Keepsake]) -> History {
 
   week
 }
+
+// Ann goes forward and Bo goes backward. The flute's story grants each of them one wish.
+pub fn room_after(turns: Int, events: [Str]) -> Room {
+  var room = Room(calendar.Pair {
+    forward: [:use(:locket, :wednesday), :give(:flute, :friday), :keep(:camera)],
+    backward: [:use(:flute, :sunday), :give(:spyglass, :saturday), :keep(:fiddle)],
+  })
+
+  room.sit(:forward, "Ann", "ann's key")
+  room.sit(:backward, "Bo", "bo's key")
+
+  plan = history_of(events)
+  while room.game.turns_finished() < turns {
+    move = next_move(room.game, plan)
+    room.play(move.who, move.deed)
+  }
+
+  room
+}
+
+pub fn view_of(room: Room, who: Traveler) -> View { room.view(who) else panic("a seat is empty") }

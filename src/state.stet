@@ -4,6 +4,7 @@ import server/store
 import ./calendar { Traveler }
 import ./refusal { Refusal }
 import ./rooms { Name, Room }
+import ./wishes
 
 const max_rooms = 100_000
 
@@ -26,7 +27,7 @@ pub fn State.open_room(edit self, name: Name, who: Traveler) -> Ticket {
   while @rooms.has(code) { code = rooms.new_code() }
 
   key = rooms.new_key(code)
-  var room = Room()
+  var room = Room(wishes.deal(Random.bytes(8).load_le64(0)).wishes)
   room.sit(who, name, key)
   @rooms.insert(code, room)
   Ticket { code, who, key }

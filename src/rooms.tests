@@ -1,0 +1,21 @@
+import ./samples { room_after, view_of }
+
+test "a key opens only its own seat" {
+  room = room_after(0, [])
+  expect room.seat_for("ann's key") == :forward
+  expect room.seat_for("bo's key") == :backward
+  expect room.seat_for(each("", "ann's ke", "Ann")) is none
+}
+
+test "the week doesn't begin until both seats are taken" {
+  var room = Room(Pair { forward: [], backward: [] })
+  room.sit(:backward, "Bo", "key")
+  expect room.play(:backward, :wait) fails :no_partner
+  expect room.view(:backward) is none and room.free_seat() == :forward
+}
+
+test "the partner's wishes come into view when the game is over" {
+  expect view_of(room_after(6, []), :forward).partner_wishes is none
+  over = room_after(7, [])
+  expect view_of(over, :forward).partner_wishes == view_of(over, :backward).wishes
+}
