@@ -17,6 +17,8 @@ type Search {
 }
 
 fn Search.can_finish_from(edit self, at: Instant, now: World) -> Bool {
+  decreases hours_per_week - at
+
   time = Time.of(at) else return true
   if not @tried.add((time, now)) { return false }
 
