@@ -8,11 +8,11 @@ import ./wishes { Wish }
 
 const page_width = 78
 
-// Wraps text into indented lines.
-pub fn paragraph(text: Str, indent: Size = 0) -> Text {
-  lines =
-    wrapping.at_spaces(text, F64(page_width - indent), part => F64(unicode.display_width(part)))
-  lines.map(line => "{" ".repeat(indent)}{line}\n").join("")
+// Wraps text into lines that hang beside an ASCII label.
+pub fn paragraph(text: Str, label: Str = "") -> Text {
+  width = F64(page_width - label.size)
+  lines = wrapping.at_spaces(text, width, part => F64(unicode.display_width(part)))
+  "{label}{lines.join("\n" + " ".repeat(label.size))}\n"
 }
 
 pub fn when(time: Time) -> Text { "{day_of(time).title} {hour_of(time).name}" }
@@ -40,7 +40,7 @@ pub fn fact(deed: Deed, partner: Str) -> Text {
 // The same as a story would tell it, to follow "I" or "You".
 pub fn story(event: Event, partner: Str) -> Text {
   match event.deed {
-    :wait => pastimes[event.time]
+    :wait => pastime(event)
     :handle(:find, keepsake) => "found the {keepsake.name} {hiding_place(keepsake)}"
     :handle(:mend, keepsake) => mending(keepsake)
     :handle(:use, keepsake) => using(keepsake)
@@ -50,7 +50,7 @@ pub fn story(event: Event, partner: Str) -> Text {
 
 // A line of the doer's diary, as their partner reads it.
 pub fn hint(event: Event) -> Text {
-  :handle(verb, keepsake) = event.deed else return "I {pastimes[event.time]}."
+  :handle(verb, keepsake) = event.deed else return "I {pastime(event)}."
   thing = clue(keepsake, hour_of(event.time))
   match verb {
     :find => "I found {thing}, thick with dust."
@@ -96,27 +96,29 @@ table using(keepsake: Keepsake) -> Str {
   :camera    => "photographed our two chairs with the camera"
 }
 
-// How each hour of the week goes by for someone who waits.
-const pastimes: [Str; hours_per_week] = [
-  "opened all the shutters",
-  "watched the ferry come in",
-  "set two cups out, by habit",
-  "listened to the rain",
-  "put pans under the leaks",
-  "dried my shoes by the stove",
-  "walked into the fog",
-  "read the last chapter first",
-  "thought I heard the gate",
-  "let the tea go cold",
-  "sat in the sun on the steps",
-  "wished the clock would stop",
-  "wandered through the market",
-  "ate plums on the quay",
-  "counted the boats home",
-  "chased the washing down the lane",
-  "leaned into the wind",
-  "waited out the storm",
-  "lay listening to the bells",
-  "walked the length of the beach",
-  "left the lamp burning",
+fn pastime(event: Event) -> Str { pastimes[event.time][Int(event.who)] }
+
+// How each hour of the week goes by for each traveler, if they wait.
+const pastimes: [[Str; 2]; hours_per_week] = [
+  ["opened all the shutters", "slept late"],
+  ["watched the ferry come in", "packed a small bag"],
+  ["set two cups out, by habit", "practiced saying goodbye"],
+  ["listened to the rain", "looked for the umbrella"],
+  ["put pans under the leaks", "got thoroughly wet"],
+  ["kept the soup warm", "dried my shoes by the stove"],
+  ["walked into the fog", "listened to the foghorn"],
+  ["began a long novel", "read the last chapter first"],
+  ["thought I heard the gate", "came home late, and quietly"],
+  ["let the tea go cold", "burned the toast"],
+  ["sat in the sun on the steps", "dozed under the pear tree"],
+  ["wished the clock would stop", "turned the clock to the wall"],
+  ["wrote half a letter", "wandered through the market"],
+  ["skimmed stones", "ate plums on the quay"],
+  ["watched the tide turn", "counted the boats home"],
+  ["hung out the washing", "chased the washing down the lane"],
+  ["tied down the shutters", "leaned into the wind"],
+  ["counted the thunderclaps", "waited out the storm"],
+  ["swept up the leaves", "lay listening to the bells"],
+  ["followed footprints in the sand", "walked the length of the beach"],
+  ["saw a lamp in our window", "left the lamp burning"],
 ]

@@ -5,7 +5,7 @@ expect hint(event("friday evening backward: receive flute"))
   == "You put something that smelled of lavender into my hands."
 
 expect story(event("monday morning forward: mend fiddle"), "Bo") == "restrung the fiddle"
-expect paragraph("word ".repeat(16), 2) == "  {"word ".repeat(14)}word\n  word\n"
+expect paragraph("word ".repeat(16), "- ") == "- {"word ".repeat(14)}word\n  word\n"
 
 // The keepsakes for which the diary would say the same.
 fn lookalikes(keepsake: Keepsake, verb: Verb, time: Time) -> List<Keepsake> {
