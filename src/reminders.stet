@@ -1,0 +1,115 @@
+// What a player knows and may want to read again: their wishes, their partner's diary, the
+// keepsakes and what they still have to arrange.
+import unicode
+import ./calendar { Day, Time, Traveler, hour_of }
+import ./history { Event, History }
+import ./keepsakes { Keepsake }
+import ./rooms { View }
+import ./wording { paragraph }
+
+pub fn own_wishes(view: View) -> Text {
+  lines = view.wishes.map(wish => "  {wording.wish(wish, view.partner_name())}\n")
+  "Your wishes, which {view.partner_name()} can't see:\n{lines.join("")}"
+}
+
+pub fn keepsake_table(view: View) -> Text {
+  var rows: List<List<Text>> = [["", "made of", "mark", "scent", "mended by"]]
+  for keepsake in Keepsake.all {
+    mender = if keepsake.mender == view.who { "you" } else { view.partner_name() }
+    rows.push([keepsake.name, keepsake.material, keepsake.mark, keepsake.scent, mender])
+  }
+
+  unicode.format_table(rows, [])
+}
+
+// ## The partner's diary
+
+// Returns none unless the partner lived that day first, and the reader has reached it.
+pub fn diary_page(view: View, day: Day) -> Text? {
+  morning = calendar.time_of(day, :morning)
+  hours_before = view.who.hours_before(morning)
+  is_reached = hours_before / calendar.hours_per_day <= view.game.turns_finished()
+  if not is_reached or view.who.partner().hours_before(morning) >= hours_before { return none }
+
+  lines = view.game.week.events()
+    .filter(event => event.who != view.who and calendar.day_of(event.time) == day)
+    .map(event => "  {hour_of(event.time).name.pad_end(11)}\"{wording.hint(event)}\"\n")
+  "From {view.partner_name()}'s diary for {day.title}:\n{lines.join("")}"
+}
+
+pub fn diary(view: View) -> Text {
+  pages = Day.all.filter_map(day => diary_page(view, day))
+  if pages.is_empty() {
+    return "You haven't reached a day that {view.partner_name()} lived first.\n"
+  }
+
+  pages.join("")
+}
+
+// ## Pockets and loose ends
+
+// Something that a traveler's deed takes for granted, and that their earlier deeds don't yet
+// explain.
+data LooseEnd { need: Need, keepsake: Keepsake, deadline: Time }
+
+table Need  | task: Str {
+  get       | "find or receive"
+  mend      | "mend"
+  part_with | "give away"
+}
+
+fn loose_ends(week: History, who: Traveler) -> List<LooseEnd> {
+  var ends = List<LooseEnd>(), mended = Set<Keepsake>()
+  for event in week.events().filter(event => event.who == who) {
+    :handle(verb, keepsake) = event.deed else continue
+    is_carried = week.carries(who, keepsake, event.time)
+    if is_carried == (verb is :find | :receive) {
+      ends.push(LooseEnd {
+        need: if is_carried { :part_with } else { :get },
+        keepsake,
+        deadline: event.time,
+      })
+    }
+
+    if verb is :mend { mended.add(keepsake) }
+    if verb is :use and keepsake.mender == who {
+      if not mended.has(keepsake) {
+        ends.push(LooseEnd { need: :mend, keepsake, deadline: event.time })
+      }
+
+      mended.swap_remove(keepsake)
+    }
+  }
+
+  ends
+}
+
+pub fn pockets(view: View, now: Time) -> Text {
+  week = view.game.week
+  carried = Keepsake.all.filter(keepsake => week.carries(view.who, keepsake, now))
+  var text = if carried.is_empty() { "" } else { paragraph("You have {listed(carried)}.") }
+
+  ends = loose_ends(week, view.who)
+  if not ends.is_empty() { text.add("For your own story to hold, you still have to:\n") }
+  for end in ends {
+    text.add("  {end.need.task} the {end.keepsake.name} before {wording.when(end.deadline)}\n")
+  }
+
+  text
+}
+
+// Face to face, each sees what the other has and needs.
+pub fn partner_pockets(view: View, now: Time) -> Text {
+  (week, partner) = (view.game.week, view.who.partner())
+  carried = Keepsake.all.filter(keepsake => week.carries(partner, keepsake, now))
+  missing = loose_ends(week, partner).filter(end => end.need is :get)
+  needed = Keepsake.all.filter(keepsake => missing.any(end => end.keepsake == keepsake))
+  longing: Text = if needed.is_empty() { "" } else { ", and is looking for {listed(needed)}" }
+  paragraph("{view.partner_name()} shows you {listed(carried)}{longing}.")
+}
+
+fn listed(things: [Keepsake]) -> Text {
+  var names = things.map(keepsake => "the {keepsake.name}")
+  last = names.pop() else return "two empty hands"
+  if names.is_empty() { last } else { "{names.join(", ")} and {last}" }
+}

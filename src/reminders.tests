@@ -1,0 +1,56 @@
+import ./samples { flute_story, history_of, room_after, view_of }
+
+test "a diary's page opens when its day is reached, and not before" {
+  who = each(Traveler.all)
+  turns = each(0..=7)
+  view = view_of(room_after(turns, []), who)
+  open = Day.all.filter(day => diary_page(view, day) is not none)
+  expected: List<Day> = if who is :forward {
+    [Day.friday, :saturday, :sunday].first_items(max(turns - 3, 0))
+  } else {
+    [Day.monday, :tuesday, :wednesday].last_items(max(turns - 3, 0))
+  }
+
+  expect open == expected
+}
+
+test "a diary hints at an obligation without naming its keepsake" {
+  expect diary(view_of(room_after(4, flute_story), :forward)).lines() == [
+    "From Bo's diary for Friday:",
+    `  morning    "I wandered through the market."`,
+    `  afternoon  "I ate plums on the quay."`,
+    `  evening    "You put something that smelled of lavender into my hands."`,
+  ]
+}
+
+fn needs(events: [Str]) -> List<Need> {
+  loose_ends(history_of(events), :backward).map(end => end.need)
+}
+
+test "a loose end lasts until an earlier deed explains it" {
+  story = [
+    "sunday morning backward: use locket",
+    "friday morning backward: mend locket",
+    "thursday morning backward: receive locket",
+    "tuesday morning backward: find locket",
+    "tuesday evening backward: give locket",
+  ]
+  expect needs(story[..1]) == [:get, :mend]
+  expect needs(story[..2]) == [:get]
+  expect needs(story[..3]).is_empty()
+  expect needs(story[..4]) == [:part_with]
+  expect needs(story).is_empty()
+}
+
+test "on Thursday each sees what the other has and needs" {
+  room = room_after(3, [
+    "monday morning forward: find flute",
+    "monday evening forward: find locket",
+    "sunday morning backward: use flute",
+  ])
+  (ann, bo) = (view_of(room, :forward), view_of(room, :backward))
+  expect partner_pockets(bo, 9) == "Ann shows you the flute and the locket.\n"
+  expect partner_pockets(ann, 9) == "Bo shows you two empty hands, and is looking for the flute.\n"
+  expect pockets(ann, 9) == "You have the flute and the locket.\n"
+  expect pockets(bo, 9).ends_with(":\n  find or receive the flute before Sunday morning\n")
+}
