@@ -17,12 +17,16 @@ pub fn History.new() -> History {
 // Returns none if that hour is still unwritten.
 pub fn History.deed(self, time: Time, who: Traveler) -> Deed? { @hours[time].of(who) }
 
+pub fn History.event(self, time: Time, who: Traveler) -> Event? {
+  Event { time, who, deed: try @deed(time, who) }
+}
+
 // All that's recorded, in the order of the calendar.
 pub fn History.events(self) -> List<Event> {
   var events = List<Event>()
   for time in 0..hours_per_week {
     for who in Traveler.all {
-      if @deed(time, who) is some(deed) { events.push(Event { time, who, deed }) }
+      if @event(time, who) is some(event) { events.push(event) }
     }
   }
 

@@ -1,0 +1,98 @@
+// Tells a player where they are, and what has happened since they last looked.
+import ./calendar { Time, day_of, days_per_week, hours_per_day }
+import ./chronicle
+import ./game { DejaVu }
+import ./history { Event }
+import ./reminders
+import ./rooms { View }
+import ./wording { paragraph }
+
+// All that a player needs when they arrive, or come back.
+pub fn opening(view: View) -> Text {
+  if view.game.ending() is not none { return scene(view) }
+  "\nYour week starts on {view.who.first_day}, "
+    + "and {view.partner_name()}'s on {view.who.partner().first_day}.\n\n"
+    + "{reminders.keepsake_table(view)}\n{reminders.own_wishes(view)}{scene(view)}"
+}
+
+pub fn scene(view: View) -> Text {
+  if view.game.ending() is some(ending) { return chronicle.tell(view, ending) }
+
+  turns = view.game.turns_finished()
+  today = day_of(view.who.time_after(turns * hours_per_day))
+  var text = "\n=== Turn {turns + 1} of {days_per_week}: {today.title} ===\n"
+  if reminders.diary_page(view, today) is some(page) { text.add(page) }
+  if view.game.now(view.who) is some(now) and day_of(now) == today {
+    if today is :thursday {
+      text.add("This is the one day that you live together. You take turns to lead an hour.\n")
+      text.add(reminders.partner_pockets(view, now))
+    }
+
+    text.add(reminders.pockets(view, now))
+  }
+
+  text + prompt(view)
+}
+
+// Returns "" if nothing has changed that this player would notice.
+pub fn news(before: View, view: View) -> Text {
+  (earlier, game) = (before.game, view.game)
+  var text = ""
+  for deja_vu in game.deja_vus[earlier.deja_vus.size..] { text.add(shiver(view, deja_vu)) }
+  if not text.is_empty() { text.add(chances(game.deja_vus_left())) }
+
+  for lived in earlier.hours_lived(view.who)..game.hours_lived(view.who) {
+    event = game.week.event(view.who.time_after(lived), view.who) else panic("that hour was lived")
+    text.add("You {wording.story(event, view.partner_name())}.\n")
+  }
+
+  if game.ending() != earlier.ending() or game.turns_finished() != earlier.turns_finished() {
+    return text + scene(view)
+  }
+
+  if text.is_empty() and prompt(view) == prompt(before) { "" } else { text + prompt(view) }
+}
+
+// ## Prompts
+
+fn prompt(view: View) -> Text {
+  time = view.game.hour_to_play(view.who) else return "(Waiting for {view.partner_name()}.)\n"
+  "{obligation(view, time)}> {wording.when(time)}. What do you do?\n"
+}
+
+fn obligation(view: View, time: Time) -> Text {
+  event = view.game.week.event(time, view.who.partner()) else return ""
+  some(:handle(verb, keepsake)) = event.deed.counterpart() else return ""
+  if day_of(time) is not :thursday {
+    return "Now you must {verb.name}: \"{wording.hint(event)}\"\n"
+  }
+
+  gesture = if verb is :give { "asks for" } else { "holds out" }
+  "Now you must {verb.name}: {view.partner_name()} {gesture} the {keepsake.name}.\n"
+}
+
+// ## Second chances
+
+fn shiver(view: View, deja_vu: DejaVu) -> Text {
+  if deja_vu.attempt.who != view.who {
+    return "Somewhere in the week, {view.partner_name()} has deja vu.\n"
+  }
+
+  "Deja vu! You stop yourself just in time.\n{danger(view, deja_vu.endangered)}"
+}
+
+fn danger(view: View, endangered: Event?) -> Text {
+  event =
+    endangered else return "It would leave too few hours to prepare all that's been recorded.\n"
+  (partner, when) = (view.partner_name(), wording.when(event.time))
+  if event.who == view.who {
+    paragraph("It would undo {when}, when you {wording.fact(event.deed, partner)}.")
+  } else {
+    "It would undo what {partner} wrote about {when}:\n  \"{wording.hint(event)}\"\n"
+  }
+}
+
+fn chances(left: Int) -> Text {
+  if left == 0 { return "That was the last warning for you both.\n" }
+  "The two of you have {left.with_noun("warning", "warnings")} left.\n"
+}

@@ -1,0 +1,66 @@
+import ./calendar { Pair, Traveler }
+import ./rooms { Room }
+import ./samples { deed, flute_story, room_after, view_of }
+
+// Plays a deed, and returns the lines that each player is shown.
+fn play(edit room: Room, who: Traveler, text: Str) -> Pair<List<Text>> {
+  before = copy room
+  room.play(who, deed(text))
+  shown = Traveler.all.map(reader => {
+    told = news(view_of(before, reader), view_of(room, reader))
+    told.lines().map(line => "{line}")
+  })
+
+  Pair { forward: shown[0], backward: shown[1] }
+}
+
+test "a deed is told only to its doer, and the end of a turn to both" {
+  var room = room_after(0, [])
+  expect play(edit room, :forward, "find flute") == Pair<List<Text>> {
+    forward: [
+      "You found the flute at the bottom of the linen chest.",
+      "> Monday afternoon. What do you do?",
+    ],
+    backward: [],
+  }
+
+  for who in [Traveler.forward, :backward, :backward] { _ = play(edit room, who, "wait") }
+  expect play(edit room, :forward, "wait").forward[1] == "(Waiting for Bo.)"
+  expect play(edit room, :backward, "wait").forward == [
+    "",
+    "=== Turn 2 of 7: Tuesday ===",
+    "You have the flute.",
+    "> Tuesday morning. What do you do?",
+  ]
+}
+
+test "on Thursday a handover is asked for by name" {
+  var room = room_after(3, ["monday morning forward: find flute"])
+  expect play(edit room, :backward, "receive flute").forward
+    == ["Now you must give: Bo asks for the flute.", "> Thursday morning. What do you do?"]
+}
+
+test "a deja vu only hints at the partner's event" {
+  var room = room_after(4, flute_story)
+  shown = play(edit room, :forward, "wait")
+  expect shown.forward == [
+    "Deja vu! You stop yourself just in time.",
+    "It would undo what Bo wrote about Sunday evening:",
+    `  "I spent a happy hour with something that smelled of lavender."`,
+    "The two of you have 2 warnings left.",
+    "> Friday morning. What do you do?",
+  ]
+  expect shown.backward[0] == "Somewhere in the week, Ann has deja vu."
+}
+
+test "a deja vu names the player's own event" {
+  var room = room_after(1, ["sunday morning backward: find locket"])
+  expect play(edit room, :backward, "find locket").backward[1]
+    == "It would undo Sunday morning, when you found the locket."
+}
+
+test "both players are told of a paradox at once" {
+  var room = room_after(4, flute_story)
+  for _ in 0..3 { _ = play(edit room, :forward, "wait") }
+  expect play(edit room, :forward, "wait").of(each(Traveler.all)).has("=== PARADOX ===")
+}
