@@ -6,6 +6,7 @@ import net
 import system
 import tasks
 import server/listener
+import server/rate
 import server/saved_state
 import ./state { database }
 import ./talk
@@ -31,7 +32,7 @@ fn main() {
   system.private_file_modes()  // so that this machine's other users can't read the wishes
   options = cli.read<Options>("yesterday")
   folder: Path = options.data?.path() else "data"
-  with saved_state.Store = database.open_in(folder) {
+  with saved_state.Store = database.open_in(folder), rate.Rates = rate.Meter() {
     database.upkeep().run(() => serve(options.listen))
   }
 }

@@ -3,6 +3,9 @@ pub table Refusal | message: Str {
   unknown_command | "That isn't a command. Type help for the list."
   bad_name        | "A name is one word, of up to 20 letters."
   server_full     | "This server has no room for another game."
+  already_seated  | "You're in a game already. Connect again for another."
+  no_such_game    | "No game here has that code or key."
+  too_many_tries  | "There have been too many tries from your address. Come back later."
   seat_taken      | "That game already has its two players."
   no_partner      | "Your partner hasn't joined yet."
   game_over       | "The week is over. Type week to read it again."

@@ -33,6 +33,8 @@ pub fn new_code() -> Text { codec.hex(Random.bytes(5)) }
 // A key begins with its room's code.
 pub fn new_key(code: Str) -> Text { "{code}-{codec.hex(Random.bytes(16))}" }
 
+pub fn code_of(key: Str) -> Str { key.cut('-').0 }
+
 pub fn Room.sit(edit self, who: Traveler, name: Name, key: Str) {
   // Nobody loses a seat to someone who comes later.
   claim succeeds == ((old @seats).of(who) is none)

@@ -3,7 +3,7 @@ import server/saved_state
 import server/store
 import ./calendar { Traveler }
 import ./refusal { Refusal }
-import ./rooms { Name, Room }
+import ./rooms { Name, Room, View }
 import ./wishes
 
 const max_rooms = 100_000
@@ -18,10 +18,8 @@ pub State is saved_state.Stored {
   fn rules(_before: State, _after: State, edit _tx: saved_state.Tx) {}
 }
 
-// The right to play one seat. Only this module can make one.
-pub type Ticket { pub readonly code: Text, pub readonly who: Traveler, pub readonly key: Text }
-
-pub fn State.open_room(edit self, name: Name, who: Traveler) -> Ticket {
+// Returns the key to the first seat.
+pub fn State.open_room(edit self, name: Name, who: Traveler) -> Text {
   if @rooms.size() >= @rooms.max_rows { fail Refusal.server_full }
   var code = rooms.new_code()
   while @rooms.has(code) { code = rooms.new_code() }
@@ -30,5 +28,29 @@ pub fn State.open_room(edit self, name: Name, who: Traveler) -> Ticket {
   var room = Room(wishes.deal(Random.bytes(8).load_le64(0)).wishes)
   room.sit(who, name, key)
   @rooms.insert(code, room)
-  Ticket { code, who, key }
+  key
+}
+
+// Returns the key to the second seat.
+pub fn State.join_room(edit self, code: Str, name: Name) -> Text {
+  var room = @rooms.get(code) else fail Refusal.no_such_game
+  key = rooms.new_key(code)
+  room.sit(room.free_seat() else fail Refusal.seat_taken, name, key)
+  @rooms.put(code, room)
+  key
+}
+
+pub fn State.has_room(self, code: Str) -> Bool { @rooms.has(code) }
+
+// Every look and every move goes through this check of the player's key.
+fn State.unlock(self, key: Str) -> (Room, Traveler) {
+  room = @rooms.get(rooms.code_of(key)) else fail Refusal.no_such_game
+  who = room.seat_for(key) else fail Refusal.no_such_game
+  (room, who)
+}
+
+// Returns none until the partner has joined.
+pub fn State.view(self, key: Str) -> View? {
+  (room, who) = @unlock(key)
+  room.view(who)
 }
