@@ -1,9 +1,12 @@
 // Reads a line that a player typed.
 import ./calendar { Traveler }
+import ./keepsakes { Deed, Keepsake, Verb }
 import ./refusal { Refusal }
 import ./rooms { Name }
 
-pub type Command = enter(Entrance) | quit
+pub type Command = enter(Entrance) | play(Deed) | show(Topic) | help | rules | quit
+
+pub type Topic = look | wishes | keepsakes | diary | week
 
 // The ways to get a seat.
 pub type Entrance = new(Name, Traveler) | join(code: Text, name: Name) | resume(key: Text)
@@ -17,7 +20,17 @@ pub fn parse(line: Str) -> Command {
     ["new", _, "sunday"] => :enter(:new(parse_name(typed[1]), :backward))
     ["join", code, _] => :enter(:join(code, parse_name(typed[2])))
     ["resume", key] => :enter(:resume(key))
+    ["help"] => :help
+    ["rules"] => :rules
     ["quit"] => :quit
+    ["wait"] => :play(:wait)
+    [word] if Topic.from_name(word) is some(topic) => :show(topic)
+    [verb, keepsake] | [verb, "the", keepsake] => :play(
+      :handle(
+        Verb.from_name(verb) else fail Refusal.unknown_command,
+        Keepsake.from_name(keepsake) else fail Refusal.unknown_keepsake,
+      )
+    )
     else => fail Refusal.unknown_command
   }
 }
@@ -30,3 +43,13 @@ expect parse("join 0A1B Bo") == :enter(:join("0a1b", "Bo"))
 expect parse("new Bo friday") fails :unknown_command
 expect parse("new \u{1b}[2J") fails :bad_name
 expect parse("new {"a".repeat(21)}") fails :bad_name
+expect parse("Mend the Flute") == :play(:handle(:mend, :flute))
+expect parse("find teapot") fails :unknown_keepsake
+expect parse("diary") == :show(:diary)
+
+test "any line is either a command or refused" (line: Text) {
+  _ = parse(line) catch refusal {
+    expect refusal is :unknown_command | :unknown_keepsake | :bad_name
+    return
+  }
+}

@@ -11,13 +11,6 @@ import ./state { database }
 // This keeps one address from filling the server.
 const new_games = rate.Rate { name: "new games", n: 200, per: 24h }
 
-pub const welcome = """
-  YOUR YESTERDAY, MY TOMORROW
-  A game for two who live the same week in opposite directions.
-  Type new NAME to start a game, join CODE NAME to join one, or help.
-
-  """
-
 // Returns the seat's key.
 pub fn admit(connection: listener.Connection, entrance: Entrance) -> Text {
   match entrance {

@@ -1,6 +1,8 @@
 // These tests run the real main on a simulated network, disk and clock.
 import tasks
-import server/scenarios { checkpoint, send_sigterm, write_bytes }
+import server/scenarios { checkpoint, power_loss, send_sigterm, set_disk_fault, start, write_bytes }
+import ./game { Game }
+import ./samples
 
 with scenarios
 
@@ -59,6 +61,77 @@ test "a wrong code or key closes the connection, and an invitation isn't a key" 
       expect reply.bytes().ends_with("No game here has that code or key.\n")
       expect reply.is_closed()
     }
+  })
+}
+
+test "two players live a whole week, and both are told its story" {
+  with_server(() => {
+    _ = start_game()
+    plan = samples.history_of(samples.flute_story)
+    var mirror = Game(), told = ""
+    while mirror.ending() is none {
+      expect not told.contains("wished to")
+      move = samples.next_move(mirror, plan)
+      mirror.play(move.who, move.deed)
+      line: Text = if move.deed is :handle(verb, thing) {
+        "{verb.name} {thing.name}"
+      } else {
+        "wait"
+      }
+
+      told = send(if move.who is :forward { "ann" } else { "bo" }, line)
+    }
+
+    for story in [told, receive("ann"), send("bo", "week")] {
+      expect story.contains("as Ann lived it") and story.contains("as Bo lived it")
+      expect story.contains("Ann gave Bo the flute.") and story.contains("=== ONE HISTORY ===")
+    }
+
+    expect send("ann", "wait") == "The week is over. Type week to read it again.\n"
+  })
+}
+
+test "nothing can be played or shown without a seat and a partner" {
+  with_server(() => {
+    for line in ["wait", "look"] {
+      expect send("ann", line).contains("You aren't in a game yet.")
+    }
+
+    _ = send("ann", "new Ann")
+    for line in ["wait", "look"] { expect send("ann", line).starts_with("The week begins when") }
+  })
+}
+
+test "when both find one keepsake at once, only one of them has it" {
+  with_server(() => {
+    _ = start_game()
+    replies = simulate(only: [], () => tasks.map(["ann", "bo"], name => send(name, "find flute")))
+    expect replies.count(reply => reply.contains("You found the flute")) == 1
+  })
+}
+
+test "when two connections to one seat answer the same hour, one deed is recorded" {
+  with_server(() => {
+    (key, _) = start_game()
+    _ = send("ann too", "resume {key}")
+    set_disk_fault(:slow(20ms))
+    replies = tasks.map(["ann", "ann too"], name => send(name, "wait"))
+    expect replies.count(reply => reply.contains("The game moved on")) == 1
+    expect send("ann", "look").ends_with("> Monday afternoon. What do you do?\n")
+  })
+}
+
+test "whatever fails, a deed that a player was told of stays recorded" {
+  with_server(() => {
+    (key, _) = start_game()
+    reply = simulate(() => send("ann", "find flute"))
+    power_loss()
+    start([])
+
+    scene = send("ann again", "resume {key}")
+    is_recorded = scene.ends_with("You have the flute.\n> Monday afternoon. What do you do?\n")
+    is_dropped = scene.ends_with("===\n> Monday morning. What do you do?\n")
+    expect is_recorded or (is_dropped and not reply.contains("You found"))
   })
 }
 

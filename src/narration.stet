@@ -11,7 +11,7 @@ import ./wording { paragraph }
 pub fn opening(view: View) -> Text {
   if view.game.ending() is not none { return scene(view) }
   "\nYour week starts on {view.who.first_day}, "
-    + "and {view.partner_name()}'s on {view.who.partner().first_day}.\n\n"
+    + "and {view.partner_name()}'s on {view.who.partner().first_day}. If it's your first, type rules.\n\n"
     + "{reminders.keepsake_table(view)}\n{reminders.own_wishes(view)}{scene(view)}"
 }
 

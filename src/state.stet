@@ -1,7 +1,8 @@
 // The stored data, and the rules that every change to it has to follow.
 import server/saved_state
 import server/store
-import ./calendar { Traveler }
+import ./calendar { Time, Traveler }
+import ./keepsakes { Deed }
 import ./refusal { Refusal }
 import ./rooms { Name, Room, View }
 import ./wishes
@@ -15,7 +16,15 @@ pub State is store.Tables
 pub const database = saved_state.Database<State>.new()
 
 pub State is saved_state.Stored {
-  fn rules(_before: State, _after: State, edit _tx: saved_state.Tx) {}
+  // This runs after every change, and nothing is saved if a rule is broken.
+  fn rules(before: State, after: State, edit tx: saved_state.Tx) {
+    records_stand = after.rooms.all_changes(before.rooms, (_, old_room, new_room) => {
+      (some(earlier), some(later)) = (old_room, new_room) else return true
+      later.game.week.preserves(earlier.game.week)
+    })
+
+    tx.guard_rule("a recorded event is never changed", records_stand)
+  }
 }
 
 // Returns the key to the first seat.
@@ -53,4 +62,14 @@ fn State.unlock(self, key: Str) -> (Room, Traveler) {
 pub fn State.view(self, key: Str) -> View? {
   (room, who) = @unlock(key)
   room.view(who)
+}
+
+// `offered` is the hour that the player was last asked about. A deed can't be taken back, so it
+// mustn't land in an hour that they haven't seen.
+pub fn State.play(edit self, key: Str, offered: Time?, deed: Deed) {
+  (saved, who) = @unlock(key)
+  if saved.game.hour_to_play(who) != offered { fail Refusal.moved_on }
+  var room = saved
+  room.play(who, deed)
+  @rooms.put(rooms.code_of(key), room)
 }

@@ -3,10 +3,14 @@ import error
 import net
 import tasks
 import server/listener
-import ./commands
+import server/rules
+import ./chronicle
+import ./commands { Topic }
+import ./manual
 import ./lobby
 import ./narration
 import ./refusal { Refusal }
+import ./reminders
 import ./rooms { View }
 import ./state { database }
 
@@ -28,7 +32,7 @@ type Session {
 }
 
 pub fn handle_connection(edit connection: listener.Connection) {
-  connection.send(lobby.welcome)
+  connection.send(manual.welcome)
   farewell: Text = converse(edit connection) catch e {
     match e {
       listener.EndReason(reason) => fail reason
@@ -94,7 +98,31 @@ fn Session.respond(edit self, connection: listener.Connection, line: Str) -> Tex
       @key = key
       lobby.greeting(key)
     }
+    :play(deed) => {
+      key = @key else fail Refusal.not_seated
+      view = @shown else return lobby.invitation(key)
+      offered = view.game.hour_to_play(view.who)
+      database.change(rules.no_caller(), (state, _) => state.play(key, offered, deed))
+      ""  // `next_line` tells how it went.
+    }
+    :show(topic) => {
+      key = @key else fail Refusal.not_seated
+      if @shown is some(view) { show(view, topic) } else { lobby.invitation(key) }
+    }
+    :help => manual.help
+    :rules => manual.rules
     :quit => none
+  }
+}
+
+fn show(view: View, topic: Topic) -> Text {
+  match topic {
+    :look => narration.scene(view)
+    :wishes => reminders.own_wishes(view)
+    :keepsakes => reminders.keepsake_table(view)
+    :diary => reminders.diary(view)
+    :week if view.game.ending() is some(ending) => chronicle.tell(view, ending)
+    :week => chronicle.point_of_view(view, view.who)
   }
 }
 
