@@ -24,6 +24,8 @@ pub fn tell(view: View, ending: Ending) -> Text {
 // What one traveler has done, in the order that they lived it.
 pub fn point_of_view(view: View, who: Traveler) -> Text {
   own = view.game.week.events().filter(event => event.who == who)
+  if own.is_empty() { return "\n{view.names.of(who)} has recorded nothing.\n" }
+
   lived = own.sorted_by(event => who.hours_before(event.time))
   var text = "\n=== The week as {view.names.of(who)} lived it ===\n"
   for day in lived.chunks(calendar.hours_per_day) {

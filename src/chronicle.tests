@@ -43,3 +43,6 @@ test "a paradox names its event" {
   expect text.contains("can't happen:\n  On Sunday evening, Bo used the flute.\n")
   expect not text.contains("ONE HISTORY")
 }
+
+expect point_of_view(view_of(room_after(0, []), :forward), :forward)
+  == "\nAnn has recorded nothing.\n"

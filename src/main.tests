@@ -128,7 +128,9 @@ test "whatever fails, a deed that a player was told of stays recorded" {
     power_loss()
     start([])
 
-    scene = send("ann again", "resume {key}")
+    // Whether there's a wish for Monday depends on the deal.
+    lines = send("ann again", "resume {key}").split('\n')
+    scene = lines.filter(line => not line.starts_with("Today's the day")).join("\n")
     is_recorded = scene.ends_with("You have the flute.\n> Monday afternoon. What do you do?\n")
     is_dropped = scene.ends_with("===\n> Monday morning. What do you do?\n")
     expect is_recorded or (is_dropped and not reply.contains("You found"))

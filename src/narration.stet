@@ -11,7 +11,9 @@ import ./wording { paragraph }
 pub fn opening(view: View) -> Text {
   if view.game.ending() is not none { return scene(view) }
   "\nYour week starts on {view.who.first_day}, "
-    + "and {view.partner_name()}'s on {view.who.partner().first_day}. If it's your first, type rules.\n\n"
+    + "and {view.partner_name()}'s on {view.who.partner().first_day}.\n"
+    + "Each hour, you find, mend, use, give or receive a keepsake, or wait.\n"
+    + "If this is your first game, type rules.\n\n"
     + "{reminders.keepsake_table(view)}\n{reminders.own_wishes(view)}{scene(view)}"
 }
 
@@ -29,6 +31,7 @@ pub fn scene(view: View) -> Text {
     }
 
     text.add(reminders.pockets(view, now))
+    text.add(reminders.wishes_due(view, today))
   }
 
   text + prompt(view)

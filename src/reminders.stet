@@ -12,6 +12,11 @@ pub fn own_wishes(view: View) -> Text {
   "Your wishes, which {view.partner_name()} can't see:\n{lines.join("")}"
 }
 
+pub fn wishes_due(view: View, today: Day) -> Text {
+  due = view.wishes.filter(wish => wish is :use(_, day) | :give(_, day) and day == today)
+  due.map(wish => "Today's the day: you wish {wording.wish(wish, view.partner_name())}.\n").join("")
+}
+
 pub fn keepsake_table(view: View) -> Text {
   var rows: List<List<Text>> = [["", "made of", "mark", "scent", "mended by"]]
   for keepsake in Keepsake.all {

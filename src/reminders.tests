@@ -54,3 +54,9 @@ test "on Thursday each sees what the other has and needs" {
   expect pockets(ann, 9) == "You have the flute and the locket.\n"
   expect pockets(bo, 9).ends_with(":\n  find or receive the flute before Sunday morning\n")
 }
+
+test "a player is reminded of a wish on its day" {
+  view = view_of(room_after(0, []), :backward)
+  expect wishes_due(view, :sunday) == "Today's the day: you wish to use the flute on Sunday.\n"
+  expect wishes_due(view, :friday) == ""
+}
