@@ -1,4 +1,5 @@
-// Gets a player to a seat.
+// Gets a player to a seat, and clears away the rooms that nobody uses.
+import tasks
 import server/auth_throttle
 import server/listener
 import server/rate
@@ -16,11 +17,11 @@ pub fn admit(connection: listener.Connection, entrance: Entrance) -> Text {
   match entrance {
     :new(name, who) => {
       if not rate.spend(new_games, "{connection.source()}", 1) { fail Refusal.too_many_tries }
-      database.change(rules.no_caller(), (state, _) => state.open_room(name, who))
+      database.change(rules.no_caller(), (state, tx) => state.open_room(name, who, tx.now))
     }
     :join(code, name) => {
       check_code(connection, code)
-      database.change(rules.no_caller(), (state, _) => state.join_room(code, name))
+      database.change(rules.no_caller(), (state, tx) => state.join_room(code, name, tx.now))
     }
     :resume(key) => {
       _ = database.state().view(key)  // This fails if the key is wrong.
@@ -50,4 +51,12 @@ pub fn greeting(key: Str) -> Text {
 
 pub fn invitation(key: Str) -> Text {
   "The week begins when your partner connects and types:\n  join {rooms.code_of(key)} NAME\n"
+}
+
+pub fn sweep_rooms() {
+  while tasks.sleep(1h) is :woke {
+    database.change(rules.no_caller(), (state, tx) => state.remove_unused_rooms(tx.now)) catch e {
+      Log.line("can't remove unused rooms: {e}")
+    }
+  }
 }

@@ -8,6 +8,7 @@ import tasks
 import server/listener
 import server/rate
 import server/saved_state
+import ./lobby
 import ./state { database }
 import ./talk
 
@@ -24,6 +25,7 @@ fn serve(address: net.Address) {
     port => Console.line("listening on {address.line_with_port(port)}"),
     connection => talk.handle_connection(edit connection),
     talk.send_goodbye,
+    background: lobby.sweep_rooms,
   )
   if not has_listened { tasks.quit(1) }
 }

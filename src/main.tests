@@ -1,6 +1,8 @@
 // These tests run the real main on a simulated network, disk and clock.
 import tasks
-import server/scenarios { checkpoint, power_loss, send_sigterm, set_disk_fault, start, write_bytes }
+import server/scenarios {
+  checkpoint, move_clock, power_loss, send_sigterm, set_disk_fault, start, wait, write_bytes,
+}
 import ./game { Game }
 import ./samples
 
@@ -134,6 +136,28 @@ test "whatever fails, a deed that a player was told of stays recorded" {
     is_recorded = scene.ends_with("You have the flute.\n> Monday afternoon. What do you do?\n")
     is_dropped = scene.ends_with("===\n> Monday morning. What do you do?\n")
     expect is_recorded or (is_dropped and not reply.contains("You found"))
+  })
+}
+
+test "a game is kept for thirty days after its last move" {
+  with_server(() => {
+    (key, _) = start_game()
+    for (visit, days) in [("first", 29), ("second", 29), ("third", 30)] {
+      move_clock(24h * days)
+      wait(61m, jumps: 10)
+      reply = send(visit, "resume {key}\nwait")
+      expect reply.ends_with(
+        if days < 30 { "What do you do?\n" } else { "has that code or key.\n" }
+      )
+    }
+  })
+}
+
+test "one address can start two hundred games in a day" {
+  with_server(() => {
+    for count in 1..=201 {
+      expect send("{count}", "new Ann\nquit").contains("too many tries") == (count > 200)
+    }
   })
 }
 

@@ -21,6 +21,7 @@ pub type Room {
   seats: Pair<Seat?> = Pair { forward: none, backward: none },
   wishes: Pair<List<Wish>>,  // Only `view` gives these out.
   pub readonly game: Game,
+  pub last_used: Moment = Moment.epoch(),
 }
 
 pub Room is store.Row

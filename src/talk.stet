@@ -102,7 +102,7 @@ fn Session.respond(edit self, connection: listener.Connection, line: Str) -> Tex
       key = @key else fail Refusal.not_seated
       view = @shown else return lobby.invitation(key)
       offered = view.game.hour_to_play(view.who)
-      database.change(rules.no_caller(), (state, _) => state.play(key, offered, deed))
+      database.change(rules.no_caller(), (state, tx) => state.play(key, offered, deed, tx.now))
       ""  // `next_line` tells how it went.
     }
     :show(topic) => {
