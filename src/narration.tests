@@ -1,6 +1,10 @@
+import random
 import ./calendar { Pair, Traveler }
+import ./keepsakes { Keepsake, all_deeds }
+import ./model
 import ./rooms { Room }
 import ./samples { deed, flute_story, room_after, view_of }
+import ./wishes
 
 // Plays a deed, and returns the lines that each player is shown.
 fn play(edit room: Room, who: Traveler, text: Str) -> Pair<List<Text>> {
@@ -63,4 +67,47 @@ test "both players are told of a paradox at once" {
   var room = room_after(4, flute_story)
   for _ in 0..3 { _ = play(edit room, :forward, "wait") }
   expect play(edit room, :forward, "wait").of(each(Traveler.all)).has("=== PARADOX ===")
+}
+
+// ## Whole games
+
+// Mostly follows the plan, but sometimes does anything at all.
+fn wayward_move(edit rng: random.Rng, room: Room, plan: history.History) -> Event {
+  planned = samples.next_move(room.game, plan)
+  if rng.chance(0.8) {
+    planned
+  } else {
+    Event { ..planned, deed: all_deeds[rng.below(all_deeds.size)] }
+  }
+}
+
+fn seated(take dealt: Pair<List<wishes.Wish>>) -> Room {
+  var room = Room(dealt)
+  room.sit(:forward, "Ann", "a")
+  room.sit(:backward, "Bo", "b")
+  room
+}
+
+test "however a game is played, it ends as the model says, and keeps the partner's wishes secret" (
+  seed: u64,
+  reader: Traveler,
+) {
+  deal = wishes.deal(seed)
+  var rng = random.new(seed), room = seated(deal.wishes)
+  var twin = seated(Pair.from(reader, deal.wishes.of(reader), []))
+  while room.game.ending() is none {
+    before = view_of(room, reader)
+    expect opening(before) == opening(view_of(twin, reader))
+
+    move = wayward_move(edit rng, room, deal.solution)
+    room.play(move.who, move.deed) catch _ { continue }
+    twin.play(move.who, move.deed)
+    told = news(before, view_of(room, reader))
+    expect move.who != reader or not told.is_empty()
+  }
+
+  dead_ends =
+    Keepsake.all.filter_map(thing => model.first_dead_end(room.game.week.events(), [thing]))
+  named: Int? = if room.game.ending() is some(:paradox(event)) { event.time } else { none }
+  expect named == dead_ends.min()
 }
