@@ -24,7 +24,7 @@ pub fn admit(connection: listener.Connection, entrance: Entrance) -> Text {
       database.change(rules.no_caller(), (state, tx) => state.join_room(code, name, tx.now))
     }
     :resume(key) => {
-      _ = database.state().view(key)  // This fails if the key is wrong.
+      _ = database.state().unlock(key)  // This fails if the key is wrong.
       key
     }
   }
@@ -46,7 +46,8 @@ fn check_code(connection: listener.Connection, code: Str) {
 pub fn greeting(key: Str) -> Text {
   way_back =
     "Keep this line to yourself. It brings you back if you're disconnected:\n" + "  resume {key}\n"
-  if database.state().view(key) is none { way_back + invitation(key) } else { way_back }
+  (room, _) = database.state().unlock(key)
+  if room.free_seat() is none { way_back } else { way_back + invitation(key) }
 }
 
 pub fn invitation(key: Str) -> Text {

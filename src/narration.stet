@@ -9,7 +9,7 @@ import ./wording { paragraph }
 
 // All that a player needs when they arrive, or come back.
 pub fn opening(view: View) -> Text {
-  if view.game.ending() is not none { return scene(view) }
+  if view.ending is not none { return scene(view) }
   "\nYour week starts on {view.who.first_day}, "
     + "and {view.partner_name()}'s on {view.who.partner().first_day}.\n"
     + "Each hour, you find, mend, use, give or receive a keepsake, or wait.\n"
@@ -18,7 +18,7 @@ pub fn opening(view: View) -> Text {
 }
 
 pub fn scene(view: View) -> Text {
-  if view.game.ending() is some(ending) { return chronicle.tell(view, ending) }
+  if view.ending is some(ending) { return chronicle.tell(view, ending) }
 
   turns = view.game.turns_finished()
   today = day_of(view.who.time_after(turns * hours_per_day))
@@ -49,7 +49,7 @@ pub fn news(before: View, view: View) -> Text {
     text.add("You {wording.story(event, view.partner_name())}.\n")
   }
 
-  if game.ending() != earlier.ending() or game.turns_finished() != earlier.turns_finished() {
+  if view.ending != before.ending or game.turns_finished() != earlier.turns_finished() {
     return text + scene(view)
   }
 

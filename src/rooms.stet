@@ -4,7 +4,7 @@ import sha256
 import unicode
 import server/store
 import ./calendar { Pair, Traveler }
-import ./game { Game }
+import ./game { Ending, Game }
 import ./keepsakes { Deed }
 import ./refusal { Refusal }
 import ./wishes { Wish }
@@ -66,6 +66,7 @@ pub data View {
   who: Traveler,
   names: Pair<Name>,
   game: Game,
+  ending: Ending?,  // worked out once, since it takes a search
   wishes: List<Wish>,
   partner_wishes: List<Wish>?,  // none until the game is over
 }
@@ -74,16 +75,20 @@ pub fn View.partner_name(self) -> Str { @names.of(@who.partner()) }
 
 // Returns none until both seats are taken.
 pub fn Room.view(self, who: Traveler) -> View? {
+  claim if result is some(view) { view.game == @game and view.ending == @game.ending() }
+
   // **Private wishes.**
   claim if result is some(view) {
     view.wishes == @wishes.of(who) and (view.partner_wishes is none) == (@game.ending() is none)
   }
 
+  ending = @game.ending()
   View {
     who,
     names: Pair { forward: (try @seats.forward).name, backward: (try @seats.backward).name },
     game: @game,
+    ending,
     wishes: @wishes.of(who),
-    partner_wishes: if @game.ending() is none { none } else { @wishes.of(who.partner()) },
+    partner_wishes: if ending is none { none } else { @wishes.of(who.partner()) },
   }
 }

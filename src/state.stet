@@ -4,7 +4,7 @@ import server/store
 import ./calendar { Time, Traveler }
 import ./keepsakes { Deed }
 import ./refusal { Refusal }
-import ./rooms { Name, Room, View }
+import ./rooms { Name, Room }
 import ./wishes
 
 const max_rooms = 100_000
@@ -62,16 +62,10 @@ pub fn State.join_room(edit self, code: Str, name: Name, now: Moment) -> Text {
 pub fn State.has_room(self, code: Str) -> Bool { @rooms.has(code) }
 
 // Every look and every move goes through this check of the player's key.
-fn State.unlock(self, key: Str) -> (Room, Traveler) {
+pub fn State.unlock(self, key: Str) -> (Room, Traveler) {
   room = @rooms.get(rooms.code_of(key)) else fail Refusal.no_such_game
   who = room.seat_for(key) else fail Refusal.no_such_game
   (room, who)
-}
-
-// Returns none until the partner has joined.
-pub fn State.view(self, key: Str) -> View? {
-  (room, who) = @unlock(key)
-  room.view(who)
 }
 
 // `offered` is the hour that the player was last asked about. A deed can't be taken back, so it

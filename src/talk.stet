@@ -74,7 +74,8 @@ fn Session.next_line(edit self, edit connection: listener.Connection) -> Text {
 
   connection.idle_timeout = seated_idle_timeout
   loop {
-    view = database.state().view(key)
+    (room, who) = database.state().unlock(key)
+    view = room.view(who)
     if view is some(now) and view != @shown {
       connection.send(
         if @shown is some(before) { narration.news(before, now) } else { narration.opening(now) }
@@ -82,7 +83,7 @@ fn Session.next_line(edit self, edit connection: listener.Connection) -> Text {
       @shown = view
     }
 
-    change = database.watch(state => (state.view(key) != view) catch _ { true })
+    change = database.watch(state => (state.unlock(key).0 != room) catch _ { true })
     connection.mark_idle()  // A shutdown doesn't wait for a connection that is between requests.
     line = connection.read_line_or(max_line_size, change.key, () => change.is_due()) else continue
     return line.utf8_lossy()
@@ -121,7 +122,7 @@ fn show(view: View, topic: Topic) -> Text {
     :wishes => reminders.own_wishes(view)
     :keepsakes => reminders.keepsake_table(view)
     :diary => reminders.diary(view)
-    :week if view.game.ending() is some(ending) => chronicle.tell(view, ending)
+    :week if view.ending is some(ending) => chronicle.tell(view, ending)
     :week => chronicle.point_of_view(view, view.who)
   }
 }
