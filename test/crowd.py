@@ -1,0 +1,92 @@
+#!/usr/bin/env python3
+# Forty pairs play at once on the built server, which is killed on their Thursday morning.
+# The test runner sets PROGRAM and PORT.
+import asyncio
+import os
+import re
+import subprocess
+
+PAIRS = 40
+PORT = int(os.environ["PORT"])
+IDLE = ["wait"] * 3
+
+# Bo uses every keepsake before anyone has found one, which leaves the most to search.
+ANN = IDLE + [
+    "find flute", "mend flute", "give flute",
+    "find fiddle", "mend fiddle", "give fiddle",
+    "find harmonica", "mend harmonica", "give harmonica",
+] + IDLE * 3
+BO = [
+    "use flute", "use fiddle", "use harmonica",
+    "use locket", "use camera", "use spyglass",
+    "mend locket", "mend camera", "mend spyglass",
+    "wait", "wait", "receive harmonica",
+    "wait", "wait", "receive fiddle",
+    "wait", "wait", "receive flute",
+    "find locket", "find camera", "find spyglass",
+]
+
+
+class Player:
+    async def connect(self):
+        self.reader, self.writer = await asyncio.open_connection("127.0.0.1", PORT)
+        return self
+
+    async def say(self, line, until):
+        self.writer.write(f"{line}\r\n".encode())
+        return await self.read(until)
+
+    async def read(self, until):
+        return (await asyncio.wait_for(self.reader.readuntil(until.encode()), 40)).decode()
+
+    async def play(self, deeds, until):
+        for deed in deeds:
+            await self.read("What do you do?\n")
+            reply = await self.say(deed, "\n")
+            assert reply.startswith("You "), (deed, reply)
+        story = await self.read(until)
+        self.writer.close()
+        return story
+
+
+async def first_half():
+    ann, bo = await Player().connect(), await Player().connect()
+    invitation = await ann.say("new Ann", " NAME\n")
+    code = re.search(r"  join (\w+)", invitation)[1]
+    arrival = await bo.say(f"join {code} Bo", "Your week")
+    await asyncio.gather(ann.play(ANN[:9], "Turn 4"), bo.play(BO[:9], "Turn 4"))
+    return [re.search(r"resume \S+", told)[0] for told in (invitation, arrival)]
+
+
+async def second_half(resume, deeds):
+    player = await Player().connect()
+    await player.say(resume, "Turn 4")
+    story = await player.play(deeds[9:], "wishes came true")
+    assert "=== ONE HISTORY ===" in story, story
+    assert story.count("ended the week with Bo, broken") == 6, story
+
+
+def start_server():
+    command = [os.environ["PROGRAM"], "--listen", f"127.0.0.1:{PORT}"]
+    server = subprocess.Popen(command, stdout=subprocess.PIPE)
+    assert server.stdout.readline().startswith(b"listening")
+    return server
+
+
+async def main():
+    server = start_server()
+    try:
+        games = await asyncio.gather(*(first_half() for _ in range(PAIRS)))
+        server.kill()
+        server.wait()
+
+        server = start_server()
+        seats = [seat for resumes in games for seat in zip(resumes, (ANN, BO))]
+        await asyncio.gather(*(second_half(*seat) for seat in seats))
+        server.terminate()
+        assert server.wait(10) == 0
+    finally:
+        server.kill()
+
+
+asyncio.run(main())
