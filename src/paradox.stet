@@ -46,6 +46,12 @@ pub spec fn is_impossible(week: History, event: Event) -> Bool {
   }
 }
 
+// The harm that must never happen: a pair loses a week that they could still have made consistent.
+pub proof fn a_savable_week_is_never_lost(week: History, finished: History) {
+  require finished.preserves(week), finished.is_consistent()
+  claim find(week) is none
+}
+
 spec fn is_kept(week: History, time: Time, who: Traveler) -> Bool {
   if week.deed(time, who) is some(deed) { week.happens(Event { time, who, deed }) } else { true }
 }
