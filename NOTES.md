@@ -13,3 +13,16 @@
 5. My partner doesn't see my wishes until the game is over, and nobody else can play my part.
 6. The wishes that we're dealt can all come true in one week.
 7. We're never stuck: until the game is over, one of us can move.
+
+## Other rules that a player would notice
+- Neither partner starts a day until both have finished the one before. There's no time limit on a move.
+- On Thursday the Sunday partner moves first in the morning and the evening, and the Monday partner in the afternoon. Only whoever writes an hour first can start a handover in it.
+- A deed that can't itself be done is refused at no cost. But in an hour when a handover is owed, any other deed counts as breaking it, apart from mending what only the partner can mend.
+- The three deja vus are shared. One is also spent on a deed that would leave too few free hours for all that's recorded.
+- If several events can't happen, the paradox names the earliest in the calendar, and within an hour the one that was written first.
+- Each player has one wish of each kind: to use a keepsake on a day, to give one mended on a day, and to end the week with one mended. Granting all six can take luck, since they're private.
+- A deed isn't recorded if the game moved to another hour before the player was shown it.
+- A name is one word of up to 20 letters. Capitals don't matter in anything else, and "the" may come before a keepsake.
+- A mistyped line leaves the connection open. It's closed after a wrong code or key, a line of over 256 bytes, or silence for ten minutes (two hours with a seat).
+- A seat may have several connections. A lost key can't be replaced.
+- A game is removed 30 days after its last move. The server holds 100,000 games, and one address may start 200 a day.

@@ -1,3 +1,66 @@
 # Your Yesterday, My Tomorrow
 
-A cooperative game for two who live the same week in opposite directions, served over plain TCP.
+A cooperative game for two who live the same week in opposite directions, and must leave one consistent history. It's a TCP server, and any line-by-line client will do.
+
+## Running it
+
+    stet build
+    tmp/main --listen 127.0.0.1:7000
+
+Games are saved in `data`, or the folder that `--data` names. The connection isn't encrypted.
+
+Each player connects, as with `nc 127.0.0.1 7000`. One types `new Ann` (or `new Ann sunday`, to go backward) and is given a code. The other types `join CODE Bo`. Each is given a `resume` line that brings them back after a disconnection or a restart. `help` lists the commands, and `rules` explains the game.
+
+## The game
+
+One partner starts on Monday and the other on Sunday. A turn is a day each, with one deed for its morning, its afternoon and its evening.
+
+| Deed | What it does |
+|-|-|
+| `find flute` | Takes one of the six keepsakes from its hiding place. It's always found broken. |
+| `mend flute` | Makes it whole. Each partner can mend only three of them. |
+| `use flute` | Needs it whole, and wears it out again. |
+| `give flute`, `receive flute` | The two halves of a handover, which must be in the same hour. |
+| `wait` | Lets the hour go by. |
+
+Keepsakes follow the calendar. On a day that you reach first, you may record anything that could still be made true, so Bo can receive the flute on Friday before anyone has found it. When Ann reaches Friday, she has to make it so, and this is all that she's told:
+
+    === Turn 5 of 7: Friday ===
+    From Bo's diary for Friday:
+      morning    "I wandered through the market."
+      afternoon  "I ate plums on the quay."
+      evening    "You put something that smelled of lavender into my hands."
+
+Two keepsakes smell of lavender. Only on Thursday, which the partners live together, do they see what the other has and needs.
+
+When a recorded event can no longer happen, the server names it as a paradox, and both lose. But the first three times that either would doom the week, *deja vu* warns them instead, and they choose again. A pair that finishes is scored on its six private wishes. Either way, the server prints the week from both points of view, and the history of every keepsake.
+
+## What's proved
+
+- A move never changes a recorded event. It writes nothing but the mover's own deed in the hour that they've come to, and a refused move changes nothing. The store also checks, on every save, that a game's recorded events are unchanged.
+- A game ends in a paradox only with a recorded event that can't happen however the unwritten hours are filled, short of undoing something that was done to its keepsake earlier in the week. A week that could still be made consistent is never lost.
+- If a game ends without a paradox, every hour is written, and every event happens when the week is played through from Monday.
+- In such a week no keepsake is in two places: going by each partner's own deeds, they never both have it at once, and both accounts agree with the keepsake's history.
+- Until the game ends, one partner can always move. No move causes a paradox while a deja vu is left.
+- The view that a player's screen is made from has their partner's wishes only once the game is over. A key opens only a seat that holds its hash, and a newcomer can't take a seat that's filled.
+
+These claims rest on one function that says what an hour's deeds do to a keepsake. It's proved that a keepsake leaves someone's hands only by a handover, and is mended only by its mender. The rest of that function is tested.
+
+## What's only tested
+
+- That a paradox is declared as soon as there is one, and that deja vu comes exactly when the week would be doomed. Both are compared with a slow model.
+- That every deal has a week which grants all six wishes, and the scoring of wishes.
+- The order of turns, and all the text: hints, which diary pages are open, the paradox's name and the final story.
+- The server: reading commands, sending each player their own view, players who act at once, limits, and that a move which was reported survives a crash or a power failure.
+
+## The code
+
+| In src/ | |
+|-|-|
+| calendar, keepsakes, history | The week, what deeds do, and the record |
+| paradox, foresight, world | Which event can't happen, and whether the week can still be finished |
+| game, wishes, refusal | Turns, deja vu, endings, the deal, and reasons to refuse a line |
+| wording, reminders, narration, chronicle, manual | What players read |
+| rooms, state | Seats and keys, and the store |
+| commands, lobby, talk, main | The connection and the server |
+| model.tests, samples.tests | The slow model, and helpers for tests |
