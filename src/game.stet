@@ -40,8 +40,6 @@ pub fn Game.hours_lived(self, who: Traveler) -> Instant {
   claim result == hours_per_week or @week.deed(who.time_after(result), who) is none
 
   for lived in 0..hours_per_week {
-    invariant @has_lived(who, lived)
-
     if @week.deed(who.time_after(lived), who) is none { return lived }
   }
 

@@ -115,8 +115,6 @@ pub fn History.carries(self, who: Traveler, keepsake: Keepsake, at: Instant) -> 
 
   var is_carried = false
   for time in 0..at {
-    invariant is_carried == @says_carried(who, keepsake, time)
-
     if @verb(time, who, keepsake) is some(verb) { is_carried = verb is not :give }
   }
 

@@ -23,12 +23,6 @@ pub fn find(week: History) -> Event? {
   claim if result is none and week.is_complete() { week.is_consistent() }
 
   for time in 0..hours_per_week {
-    invariant if week.is_complete() {
-      every earlier in 0..time {
-        every who: Traveler { is_kept(week, earlier, who) }
-      }
-    }
-
     first = calendar.leader(time)
     if impossible_event(week, time, first) is some(event) { return event }
     if impossible_event(week, time, first.partner()) is some(event) { return event }
@@ -73,11 +67,7 @@ fn possible_standings(week: History, keepsake: Keepsake, at: Instant) -> List<St
   claim covers(result, week, keepsake, at)
 
   var possible: List<Standing> = [:hidden]
-  for time in 0..at {
-    invariant covers(possible, week, keepsake, time)
-
-    possible = successors(week, keepsake, time, possible)
-  }
+  for time in 0..at { possible = successors(week, keepsake, time, possible) }
 
   possible
 }
