@@ -92,6 +92,7 @@ test "however a game is played, it ends as the model says, and keeps the partner
   seed: u64,
   reader: Traveler,
 ) {
+  set_time_limit(120s)
   deal = wishes.deal(seed)
   var rng = random.new(seed), room = seated(deal.wishes)
   var twin = seated(Pair.from(reader, deal.wishes.of(reader), []))
