@@ -26,6 +26,11 @@ fn argument_of(command: Str, told: Str) -> Text {
   found.words().get(1) else panic("no argument")
 }
 
+// Whether there's a wish for today depends on the deal.
+fn without_wishes(told: Str) -> Text {
+  told.split('\n').filter(line => not line.starts_with("Today's the day")).join("\n")
+}
+
 // Seats "ann" on Monday and "bo" on Sunday, and returns their keys.
 fn start_game() -> (Text, Text) {
   invitation = send("ann", "new Ann")
@@ -93,6 +98,36 @@ test "two players live a whole week, and both are told its story" {
   })
 }
 
+test "Thursday shows where a gift is as it opens, on look, and after a restart" {
+  with_server(() => {
+    (ann_key, bo_key) = start_game()
+    for line in ["find flute", "mend flute", "give flute"] { _ = send("ann", line) }
+    for line in ["use flute", "wait", "wait"] { _ = send("bo", line) }
+    for _ in 0..5 {
+      for name in ["ann", "bo"] { _ = send(name, "wait") }
+    }
+
+    heading = "\n=== Turn 4 of 7: Thursday ===\n"
+      + "This is the one day that you live together. You take turns to lead an hour.\n"
+    for_ann = "{heading}Bo shows you the flute.\n(Waiting for Bo.)\n"
+    for_bo = "{heading}Ann shows you two empty hands.\nYou have the flute.\n"
+      + "For your own story to hold, you still have to:\n"
+      + "  find or receive the flute before Sunday morning\n"
+      + "> Thursday morning. What do you do?\n"
+
+    _ = send("ann", "wait")
+    expect without_wishes(send("bo", "wait")).ends_with(for_bo)
+    expect without_wishes(receive("ann")) == for_ann
+    expect without_wishes(send("ann", "look")) == for_ann
+    expect without_wishes(send("bo", "look")) == for_bo
+
+    power_loss()
+    start([])
+    expect without_wishes(send("ann again", "resume {ann_key}")).ends_with(for_ann)
+    expect without_wishes(send("bo again", "resume {bo_key}")).ends_with(for_bo)
+  })
+}
+
 test "nothing can be played or shown without a seat and a partner" {
   with_server(() => {
     for line in ["wait", "look"] {
@@ -130,9 +165,7 @@ test "whatever fails, a deed that a player was told of stays recorded" {
     power_loss()
     start([])
 
-    // Whether there's a wish for Monday depends on the deal.
-    lines = send("ann again", "resume {key}").split('\n')
-    scene = lines.filter(line => not line.starts_with("Today's the day")).join("\n")
+    scene = without_wishes(send("ann again", "resume {key}"))
     is_recorded = scene.ends_with("You have the flute.\n> Monday afternoon. What do you do?\n")
     is_dropped = scene.ends_with("===\n> Monday morning. What do you do?\n")
     expect is_recorded or (is_dropped and not reply.contains("You found"))

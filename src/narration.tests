@@ -69,6 +69,75 @@ test "both players are told of a paradox at once" {
   expect play(edit room, :forward, "wait").of(each(Traveler.all)).has("=== PARADOX ===")
 }
 
+// ## Thursday
+
+const gift: List<Str> = [
+  "monday morning forward: find flute",
+  "monday afternoon forward: mend flute",
+  "monday evening forward: give flute",
+]
+
+fn look(room: Room, reader: Traveler) -> Text { scene(view_of(room, reader)) }
+
+// The lines of a screen that say who has what.
+fn hands(room: Room, reader: Traveler) -> List<Text> {
+  screen = look(room, reader)
+  told = screen.lines().filter(line => line.contains(" shows you ") or line.starts_with("You have"))
+  told.map(line => "{line}")
+}
+
+test "a keepsake that's been received has left the giver's hands" {
+  var room = room_after(3, ["monday morning forward: find flute"])
+  room.play(:backward, deed("receive flute"))
+  expect hands(room, :backward) == ["Ann shows you two empty hands.", "You have the flute."]
+  expect hands(room, :forward) == ["Bo shows you two empty hands.", "You have the flute."]
+}
+
+test "a keepsake that's found and handed over on Thursday is in one place" {
+  var room = room_after(3, [])
+  room.play(:backward, deed("find locket"))
+  room.play(:forward, :wait)
+  room.play(:forward, deed("receive locket"))
+  expect hands(room, :forward) == ["Bo shows you two empty hands.", "You have the locket."]
+}
+
+test "a gift is in the hands of a partner who has yet to record receiving it" {
+  room = room_after(3, gift + ["sunday morning backward: use flute"])
+  expect hands(room, :forward) == ["Bo shows you the flute."]
+  expect hands(room, :backward) == ["Ann shows you two empty hands.", "You have the flute."]
+  expect look(room, :backward).contains("\n  find or receive the flute before Sunday morning\n")
+}
+
+test "a gift that's handed back on Thursday moves as each reader passes that hour" {
+  var room = room_after(3, gift)
+  room.play(:backward, deed("give flute"))
+  expect hands(room, :forward) == ["Bo shows you the flute."]
+  expect look(room, :forward).contains("\nNow you must receive: Bo holds out the flute.\n")
+  expect hands(room, :backward) == ["Ann shows you the flute."]
+
+  room.play(:forward, deed("receive flute"))
+  expect hands(room, :forward) == ["Bo shows you two empty hands.", "You have the flute."]
+}
+
+test "a gift that was taken back before Thursday is with its giver" {
+  room = room_after(3, gift + ["wednesday evening forward: receive flute"])
+  expect hands(room, :forward) == ["Bo shows you two empty hands.", "You have the flute."]
+  expect hands(room, :backward) == ["Ann shows you the flute."]
+}
+
+test "a partner has the keepsake that they're using in the hour that begins" {
+  var room = room_after(3, ["sunday morning backward: mend locket"])
+  expect hands(room, :forward) == ["Bo shows you two empty hands, and is looking for the locket."]
+  room.play(:backward, deed("use locket"))
+  expect hands(room, :forward) == ["Bo shows you the locket."]
+}
+
+test "after Thursday a gift is only hinted at again" {
+  expect hands(room_after(4, gift), :backward).is_empty()
+  expect look(room_after(6, gift), :backward)
+    .contains(`evening    "I held out something that smelled of lavender, and you took it."`)
+}
+
 // ## Whole games
 
 // Mostly follows the plan, but sometimes does anything at all.
