@@ -69,3 +69,26 @@ fn Thing.after(self, who: Traveler, deed: Deed) -> Thing {
     :give => self
   }
 }
+
+// ## Thursday
+
+// Whether a partner is shown with a keepsake as that hour begins.
+pub fn has(events: [Event], who: Traveler, keepsake: Keepsake, now: Int) -> Bool {
+  told = events.filter(event => event.deed is :handle(_, handled) and handled == keepsake)
+  if told.any(event => event.time == now and event.who == who and takes_having(event.deed)) {
+    return true
+  }
+
+  earlier = told.filter(event => event.time < now)
+  last = earlier.max_by(event => event.time) else return false
+  (last.who == who) != (last.deed is :handle(:give, _))
+}
+
+pub fn is_looking_for(events: [Event], who: Traveler, keepsake: Keepsake, now: Int) -> Bool {
+  told = events.filter(event => event.deed is :handle(_, handled) and handled == keepsake)
+  ahead = told.filter(event => event.who == who and event.time >= now)
+  next = ahead.min_by(event => event.time) else return false
+  takes_having(next.deed) and not has(events, who, keepsake, now)
+}
+
+fn takes_having(deed: Deed) -> Bool { deed is :handle(:mend | :use | :give, _) }

@@ -3,6 +3,7 @@ import ./calendar { Time, day_of, days_per_week, hours_per_day }
 import ./chronicle
 import ./game { DejaVu }
 import ./history { Event }
+import ./meeting
 import ./reminders
 import ./rooms { View }
 import ./wording { paragraph }
@@ -25,12 +26,13 @@ pub fn scene(view: View) -> Text {
   var text = "\n=== Turn {turns + 1} of {days_per_week}: {today.title} ===\n"
   if reminders.diary_page(view, today) is some(page) { text.add(page) }
   if view.game.now(view.who) is some(now) and day_of(now) == today {
-    if today is :thursday {
+    if meeting.seen_by(view.game, view.who) is some(seen) {
       text.add("This is the one day that you live together. You take turns to lead an hour.\n")
-      text.add(reminders.partner_pockets(view, now))
+      text.add(reminders.both_pockets(view, seen))
+    } else {
+      text.add(reminders.pockets(view, now))
     }
 
-    text.add(reminders.pockets(view, now))
     text.add(reminders.wishes_due(view, today))
   }
 

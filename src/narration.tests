@@ -1,6 +1,6 @@
 import random
 import ./calendar { Pair, Traveler }
-import ./keepsakes { Keepsake, all_deeds }
+import ./keepsakes { Deed, Keepsake, all_deeds }
 import ./model
 import ./rooms { Room }
 import ./samples { deed, flute_story, room_after, view_of }
@@ -136,6 +136,65 @@ test "after Thursday a gift is only hinted at again" {
   expect hands(room_after(4, gift), :backward).is_empty()
   expect look(room_after(6, gift), :backward)
     .contains(`evening    "I held out something that smelled of lavender, and you took it."`)
+}
+
+fn named_in(text: Str) -> List<Keepsake> {
+  Keepsake.all.filter(keepsake => text.contains(keepsake.name))
+}
+
+// Reads a screen back. A long sentence may be wrapped over several lines.
+fn expect_hands_as_in_model(room: Room, reader: Traveler, now: Time) {
+  screen = look(room, reader).replace("\n", " ")
+  (shown, sought) = (screen.cut_text(" shows you ").1 else panic("no hands are shown")).cut('.').0
+    .cut_text("looking for")
+  own = (screen.cut_text("You have ").1 else "").cut('.').0
+
+  (events, partner) = (room.game.week.events(), reader.partner())
+  expect named_in(own).all(keepsake => not named_in(shown).has(keepsake))
+  expect named_in(own) == Keepsake.all.filter(thing => model.has(events, reader, thing, now))
+  expect named_in(shown) == Keepsake.all.filter(thing => model.has(events, partner, thing, now))
+  expect named_in(sought else "")
+    == Keepsake.all.filter(thing => model.is_looking_for(events, partner, thing, now))
+}
+
+test "however Thursday is reached and played, both screens show what the model says" (seed: u64) {
+  set_time_limit(120s)
+  var rng = random.new(seed), room = room_after(0, [])
+
+  // With few keepsakes in play, the partners often handle the same one.
+  among = List.filled_by(1 + rng.below(6), _ => Keepsake.all[rng.below(Keepsake.all.size)])
+  deeds = all_deeds.filter(
+    choice => choice is :wait or among.any(thing => choice.verb_for(thing) is not none)
+  )
+  while room.game.turns_finished() < 4 {
+    who = Traveler.all[rng.below(2)]
+    if room.game.hour_to_play(who) is none { continue }
+    room = after_any_safe_move(edit rng, room, who, deeds) else return
+
+    for reader in Traveler.all {
+      now = room.game.now(reader) else panic("the week isn't over")
+      if room.game.turns_finished() == 3 and day_of(now) is :thursday {
+        expect_hands_as_in_model(room, reader, now)
+      }
+    }
+  }
+}
+
+// Returns none if each of the deeds is refused or causes a paradox.
+fn after_any_safe_move(
+  edit rng: random.Rng,
+  room: Room,
+  who: Traveler,
+  take deeds: List<Deed>,
+) -> Room? {
+  rng.shuffle(edit deeds)
+  for choice in deeds {
+    var draft = copy room
+    draft.play(who, choice) catch _ { continue }
+    if draft.game.ending() is none { return draft }
+  }
+
+  none
 }
 
 // ## Whole games

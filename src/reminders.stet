@@ -4,6 +4,7 @@ import unicode
 import ./calendar { Day, Time, Traveler, hour_of }
 import ./history { Event, History }
 import ./keepsakes { Keepsake }
+import ./meeting { Meeting }
 import ./rooms { View }
 import ./wording { paragraph }
 
@@ -89,12 +90,23 @@ fn loose_ends(week: History, who: Traveler) -> List<LooseEnd> {
   ends
 }
 
+// Apart, a traveler knows only what their own deeds tell them.
 pub fn pockets(view: View, now: Time) -> Text {
-  week = view.game.week
-  carried = Keepsake.all.filter(keepsake => week.carries(view.who, keepsake, now))
+  own_pockets(
+    view,
+    Keepsake.all.filter(keepsake => view.game.week.carries(view.who, keepsake, now)),
+  )
+}
+
+// Face to face, each also sees what the other has and needs.
+pub fn both_pockets(view: View, seen: Meeting) -> Text {
+  partner_pockets(view, seen) + own_pockets(view, seen.hands.of(view.who))
+}
+
+fn own_pockets(view: View, carried: [Keepsake]) -> Text {
   var text = if carried.is_empty() { "" } else { paragraph("You have {listed(carried)}.") }
 
-  ends = loose_ends(week, view.who)
+  ends = loose_ends(view.game.week, view.who)
   if not ends.is_empty() { text.add("For your own story to hold, you still have to:\n") }
   for end in ends {
     text.add("  {end.need.task} the {end.keepsake.name} before {wording.when(end.deadline)}\n")
@@ -103,10 +115,9 @@ pub fn pockets(view: View, now: Time) -> Text {
   text
 }
 
-// Face to face, each sees what the other has and needs.
-pub fn partner_pockets(view: View, now: Time) -> Text {
+fn partner_pockets(view: View, seen: Meeting) -> Text {
   (week, partner) = (view.game.week, view.who.partner())
-  carried = Keepsake.all.filter(keepsake => week.carries(partner, keepsake, now))
+  carried = seen.hands.of(partner)
   missing = loose_ends(week, partner).filter(end => end.need is :get)
   needed = Keepsake.all.filter(keepsake => missing.any(end => end.keepsake == keepsake))
   longing: Text = if needed.is_empty() { "" } else { ", and is looking for {listed(needed)}" }

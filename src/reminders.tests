@@ -42,17 +42,25 @@ test "a loose end lasts until an earlier deed explains it" {
   expect needs(story).is_empty()
 }
 
+fn thursday_pockets(view: View) -> Text {
+  both_pockets(view, meeting.seen_by(view.game, view.who) else panic("it isn't Thursday"))
+}
+
 test "on Thursday each sees what the other has and needs" {
   room = room_after(3, [
     "monday morning forward: find flute",
     "monday evening forward: find locket",
     "sunday morning backward: use flute",
   ])
-  (ann, bo) = (view_of(room, :forward), view_of(room, :backward))
-  expect partner_pockets(bo, 9) == "Ann shows you the flute and the locket.\n"
-  expect partner_pockets(ann, 9) == "Bo shows you two empty hands, and is looking for the flute.\n"
-  expect pockets(ann, 9) == "You have the flute and the locket.\n"
-  expect pockets(bo, 9).ends_with(":\n  find or receive the flute before Sunday morning\n")
+  expect thursday_pockets(view_of(room, :forward)).lines() == [
+    "Bo shows you two empty hands, and is looking for the flute.",
+    "You have the flute and the locket.",
+  ]
+  expect thursday_pockets(view_of(room, :backward)).lines() == [
+    "Ann shows you the flute and the locket.",
+    "For your own story to hold, you still have to:",
+    "  find or receive the flute before Sunday morning",
+  ]
 }
 
 test "a player is reminded of a wish on its day" {
