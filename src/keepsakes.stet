@@ -13,6 +13,8 @@ pub table Keepsake | mender: Traveler | material: Str | mark: Str | scent: Str {
 
 pub type Verb = find | mend | use | give | receive
 
+pub fn Verb.needs_it_in_hand(self) -> Bool { self is :mend | :use | :give }
+
 // What one traveler does with one hour.
 pub type Deed = wait | handle(Verb, Keepsake)
 

@@ -142,12 +142,14 @@ fn named_in(text: Str) -> List<Keepsake> {
   Keepsake.all.filter(keepsake => text.contains(keepsake.name))
 }
 
+fn rest_of_sentence(text: Str, words: Str) -> Text? { (try text.cut_text(words).1).cut('.').0 }
+
 // Reads a screen back. A long sentence may be wrapped over several lines.
 fn expect_hands_as_in_model(room: Room, reader: Traveler, now: Time) {
   screen = look(room, reader).replace("\n", " ")
-  (shown, sought) = (screen.cut_text(" shows you ").1 else panic("no hands are shown")).cut('.').0
-    .cut_text("looking for")
-  own = (screen.cut_text("You have ").1 else "").cut('.').0
+  own = rest_of_sentence(screen, "You have ") else ""
+  partners = rest_of_sentence(screen, " shows you ") else panic("no hands are shown")
+  (shown, sought) = partners.cut_text("looking for")
 
   (events, partner) = (room.game.week.events(), reader.partner())
   expect named_in(own).all(keepsake => not named_in(shown).has(keepsake))

@@ -92,15 +92,14 @@ fn loose_ends(week: History, who: Traveler) -> List<LooseEnd> {
 
 // Apart, a traveler knows only what their own deeds tell them.
 pub fn pockets(view: View, now: Time) -> Text {
-  own_pockets(
-    view,
-    Keepsake.all.filter(keepsake => view.game.week.carries(view.who, keepsake, now)),
-  )
+  carried = Keepsake.all.filter(keepsake => view.game.week.carries(view.who, keepsake, now))
+  own_pockets(view, carried)
 }
 
 // Face to face, each also sees what the other has and needs.
 pub fn both_pockets(view: View, seen: Meeting) -> Text {
-  partner_pockets(view, seen) + own_pockets(view, seen.hands.of(view.who))
+  partner_pockets(view, seen.hands.of(view.who.partner()), seen.sought)
+    + own_pockets(view, seen.hands.of(view.who))
 }
 
 fn own_pockets(view: View, carried: [Keepsake]) -> Text {
@@ -115,11 +114,7 @@ fn own_pockets(view: View, carried: [Keepsake]) -> Text {
   text
 }
 
-fn partner_pockets(view: View, seen: Meeting) -> Text {
-  (week, partner) = (view.game.week, view.who.partner())
-  carried = seen.hands.of(partner)
-  missing = loose_ends(week, partner).filter(end => end.need is :get)
-  needed = Keepsake.all.filter(keepsake => missing.any(end => end.keepsake == keepsake))
+fn partner_pockets(view: View, carried: [Keepsake], needed: [Keepsake]) -> Text {
   longing: Text = if needed.is_empty() { "" } else { ", and is looking for {listed(needed)}" }
   paragraph("{view.partner_name()} shows you {listed(carried)}{longing}.")
 }
