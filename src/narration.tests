@@ -132,6 +132,22 @@ test "a partner has the keepsake that they're using in the hour that begins" {
   expect hands(room, :forward) == ["Bo shows you the locket."]
 }
 
+test "being asked for a keepsake doesn't put it in a partner's hands" {
+  var room = room_after(3, [])
+  room.play(:backward, :wait)
+  room.play(:forward, :wait)
+  room.play(:forward, deed("receive locket"))
+  expect hands(room, :backward) == ["Ann shows you two empty hands."]
+  expect hands(room, :forward) == ["Bo shows you two empty hands.", "You have the locket."]
+}
+
+test "a partner who has finished Thursday is shown no hands" {
+  var room = room_after(3, gift)
+  for who in [Traveler.backward, :forward, :forward, :backward, :backward] { room.play(who, :wait) }
+  expect look(room, :backward) == "\n=== Turn 4 of 7: Thursday ===\n(Waiting for Ann.)\n"
+  expect hands(room, :forward) == ["Bo shows you the flute."]
+}
+
 test "after Thursday a gift is only hinted at again" {
   expect hands(room_after(4, gift), :backward).is_empty()
   expect look(room_after(6, gift), :backward)
