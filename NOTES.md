@@ -1,9 +1,7 @@
 # Notes
 
 ## Open questions about the spec
-- **Do keepsakes travel with the partner who goes backward?** Taken as no. Keepsakes follow the calendar, and both partners live each day from morning to evening. So the Sunday partner may use a thing first, and arrange to have had it afterward.
-- **Does a paradox end the game?** Taken as yes, and both lose.
-- **What if two events could each still happen, but not both?** Neither is yet the specific event that can't happen, so no paradox is declared until one of them is.
+- **On Thursday, does a partner's `receive` count as my `give` before its hour is over?** Taken as no: half a handover counts as the whole only once it's in the past. So if Ann asks for a locket that nobody has touched, Bo is told to give it, but not that he has it. And Ann isn't "looking for" what Bo has received on Friday.
 
 ## Rules that must always hold
 1. What I've recorded is never changed by a later turn, mine or my partner's.
@@ -13,10 +11,17 @@
 5. My partner doesn't see my wishes until the game is over, and nobody else can play my part.
 6. The wishes that we're dealt can all come true in one week.
 7. We're never stuck: until the game is over, one of us can move.
+8. No screen shows a keepsake in both partners' hands.
+9. If Thursday shows a keepsake in someone's hands, and we finish without a paradox, it was in their hands at that moment of our history.
 
 ## Other rules that a player would notice
+- Keepsakes follow the calendar, and both partners live each day from morning to evening. So the Sunday partner may use a thing first, and arrange to have had it afterward.
+- A paradox ends the game, and both lose.
+- Two events that can't both happen are no paradox until one of them can't.
 - Neither partner starts a day until both have finished the one before. There's no time limit on a move.
 - On Thursday the Sunday partner moves first in the morning and the evening, and the Monday partner in the afternoon. Only whoever writes an hour first can start a handover in it.
+- A partner who has finished Thursday, and is waiting for the other, is shown nobody's hands.
+- On the other six days, "You have" goes by the player's own deeds alone. So does the list of what they still have to do, on every day, so Thursday's may ask them to find or receive a keepsake that they're shown to have.
 - A deed that can't itself be done is refused at no cost. But in an hour when a handover is owed, any other deed counts as breaking it, apart from mending what only the partner can mend.
 - The three deja vus are shared. One is also spent on a deed that would leave too few free hours for all that's recorded.
 - If several events can't happen, the paradox names the earliest in the calendar, and within an hour the one that was written first.

@@ -31,7 +31,13 @@ Keepsakes follow the calendar. On a day that you reach first, you may record any
       afternoon  "I ate plums on the quay."
       evening    "You put something that smelled of lavender into my hands."
 
-Two keepsakes smell of lavender. Only on Thursday, which the partners live together, do they see what the other has and needs.
+Two keepsakes smell of lavender. Only on Thursday, which the partners live together, do they see what the other has and needs. Its screen shows one moment, the start of the hour that the reader has come to:
+
+- A partner has a keepsake if the last thing that either has recorded of it, before that moment, leaves it in their hands. One recorded half of a handover counts as the whole.
+- They also have a keepsake that they're recorded as mending, using or giving in the hour that then begins.
+- A partner "is looking for" a keepsake when they don't have it, and their next recorded deed with it is to mend, use or give it.
+
+Nothing else is shown, not even when or how someone came by a keepsake. The Sunday partner may yet find a keepsake earlier in the week, and Thursday can't know that. So hands that look empty may turn out not to have been.
 
 When a recorded event can no longer happen, the server names it as a paradox, and both lose. But the first three times that either would doom the week, *deja vu* warns them instead, and they choose again. A pair that finishes is scored on its six private wishes. Either way, the server prints the week from both points of view, and the history of every keepsake.
 
@@ -41,6 +47,7 @@ When a recorded event can no longer happen, the server names it as a paradox, an
 - A game ends in a paradox only with a recorded event that can't happen however the unwritten hours are filled, short of undoing something that was done to its keepsake earlier in the week. A week that could still be made consistent is never lost.
 - If a game ends without a paradox, every hour is written, and every event happens when the week is played through from Monday.
 - In such a week no keepsake is in two places: going by each partner's own deeds, they never both have it at once, and both accounts agree with the keepsake's history.
+- In the two lists that a Thursday screen's hands are printed from, no keepsake is with both partners, and each that either has recorded a deed with before that moment is with one of them. However the week is then finished without a paradox, whoever is listed with a keepsake had it at that moment. Printing the lists is only tested.
 - Until the game ends, one partner can always move. No move causes a paradox while a deja vu is left.
 - The view that a player's screen is made from has their partner's wishes only once the game is over. A key opens only a seat that holds its hash, and a newcomer can't take a seat that's filled.
 
@@ -49,6 +56,7 @@ These claims rest on one function that says what an hour's deeds do to a keepsak
 ## What's only tested
 
 - That a paradox is declared as soon as there is one, and that deja vu comes exactly when the week would be doomed. Both are compared with a slow model.
+- That Thursday's screens show exactly what the rules above say, including what a partner is looking for. They're compared with the slow model too.
 - That every deal has a week which grants all six wishes, and the scoring of wishes.
 - The order of turns, and all the text: hints, which diary pages are open, the paradox's name and the final story.
 - The server: reading commands, sending each player their own view, players who act at once, limits, and that a move which was reported survives a crash or a power failure.
@@ -60,6 +68,7 @@ These claims rest on one function that says what an hour's deeds do to a keepsak
 | calendar, keepsakes, history | The week, what deeds do, and the record |
 | paradox, foresight, world | Which event can't happen, and whether the week can still be finished |
 | game, wishes, refusal | Turns, deja vu, endings, the deal, and reasons to refuse a line |
+| meeting | Who has and needs what on Thursday |
 | wording, reminders, narration, chronicle, manual | What players read |
 | rooms, state | Seats and keys, and the store |
 | commands, lobby, talk, main | The connection and the server |
