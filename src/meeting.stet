@@ -39,7 +39,10 @@ pub fn seen_by(game: Game, reader: Traveler) -> Meeting? {
   if day_of(now) is not :thursday or game.turns_finished() != Int(Day.thursday) { return none }
 
   week = game.week
+
+  // The Monday partner has written up to Wednesday, and the reader has written Thursday so far.
   prove is_half_written(week, now)
+
   Meeting {
     now,
     hands: Pair { forward: held(week, :forward, now), backward: held(week, :backward, now) },
