@@ -49,6 +49,19 @@ pub type Handling = Pair<Verb?>
 
 // Returns what the hour leaves, or none if it can't go that way.
 pub fn Keepsake.outcome(self, before: Standing, handling: Handling) -> Standing? {
+  // **The whole table.** An hour can go only these ways, and each of them is allowed.
+  claim every after: Standing {
+    (result == after)
+      == (@is_step(before, handling, :forward, after)
+        or @is_step(before, handling, :backward, after))
+  }
+
+  // A keepsake comes out of hiding only by being found, and never goes back.
+  claim if result is some(after) {
+    (after == :hidden)
+      == (before == :hidden and handling.forward != :find and handling.backward != :find)
+  }
+
   // Nothing leaves a traveler's hands unless they give it and their partner receives it.
   claim if result is some(after) and before.holder() is some(who) and after.holder() != who {
     handling.of(who) == :give and handling.of(who.partner()) == :receive
@@ -64,6 +77,25 @@ pub fn Keepsake.outcome(self, before: Standing, handling: Handling) -> Standing?
     (some(:give), some(:receive)) => hand_over(before, :forward)
     (some(:receive), some(:give)) => hand_over(before, :backward)
     (some(_), some(_)) => none
+  }
+}
+
+// The deeds as README.md gives them, from the side of the one who acts or gives.
+spec fn Keepsake.is_step(
+  self,
+  before: Standing,
+  handling: Handling,
+  who: Traveler,
+  after: Standing,
+) -> Bool {
+  match (handling.of(who), handling.of(who.partner())) {
+    (none, none) => after == before
+    (some(:find), none) => before == :hidden and after == :broken(who)
+    (some(:mend), none) => who == @mender and before == :broken(who) and after == :whole(who)
+    (some(:use), none) => before == :whole(who) and after == :broken(who)
+    (some(:give), some(:receive)) => (before == :broken(who) and after == :broken(who.partner()))
+      or (before == :whole(who) and after == :whole(who.partner()))
+    else => false
   }
 }
 

@@ -1,10 +1,17 @@
 type Step = (Standing, Verb?, Verb?, Standing)
 
-test "these are all the things that can be done with the flute" {
+test "these are all the things that can be done with a keepsake" {
+  keepsake = each(Keepsake.all)
+  mending: Step = if keepsake is :harmonica | :flute | :fiddle {
+    (:broken(:forward), :mend, none, :whole(:forward))
+  } else {
+    (:broken(:backward), none, :mend, :whole(:backward))
+  }
+
   allowed: List<Step> = [
     (:hidden, :find, none, :broken(:forward)),
     (:hidden, none, :find, :broken(:backward)),
-    (:broken(:forward), :mend, none, :whole(:forward)),
+    mending,
     (:whole(:forward), :use, none, :broken(:forward)),
     (:whole(:backward), none, :use, :broken(:backward)),
     (:broken(:forward), :give, :receive, :broken(:backward)),
@@ -24,7 +31,7 @@ test "these are all the things that can be done with the flute" {
         listed.map(step => step.3)
       }
 
-      expect Keepsake.flute.outcome(before, Pair { forward, backward }) == expected
+      expect keepsake.outcome(before, Pair { forward, backward }) == expected
     }
   }
 }
