@@ -29,6 +29,9 @@ pub fn Game.ending(self) -> Ending? {
   claim if result is some(:paradox(event)) { paradox.is_impossible(@week, event) }
   claim if result is some(:consistent) { @week.is_complete() and @week.is_consistent() }
 
+  // A paradox is declared as soon as there is one.
+  claim (result is some(:paradox(_))) == any event: Event { paradox.is_impossible(@week, event) }
+
   if paradox.find(@week) is some(event) { return :paradox(event) }
   if @now(:forward) is none and @now(:backward) is none { :consistent } else { none }
 }

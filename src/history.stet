@@ -101,6 +101,31 @@ pub spec fn History.is_consistent(self) -> Bool {
   }
 }
 
+// ## Imagined weeks, for proofs that something could still happen
+
+pub spec fn History.with_hour(self, time: Time, deeds: Pair<Deed>) -> History {
+  claim every at: Time, who: Traveler {
+    if at == time {
+      result.deed(at, who) == deeds.of(who)
+    } else {
+      result.deed(at, who) == @deed(at, who)
+    }
+  }
+
+  var hours = @hours
+  hours[time] = Pair { forward: deeds.forward, backward: deeds.backward }
+  History { hours }
+}
+
+// Nothing that's done in an hour changes what came before it in the calendar.
+pub proof fn the_past_stands(week: History, time: Time, deeds: Pair<Deed>, keepsake: Keepsake) {
+  claim every at in 0..=time {
+    week.with_hour(time, deeds).replay(keepsake, at) == week.replay(keepsake, at)
+  }
+
+  claim week.with_hour(time, deeds).is_sound(keepsake, time) == week.is_sound(keepsake, time)
+}
+
 // ## One traveler's account
 
 pub spec fn History.says_carried(self, who: Traveler, keepsake: Keepsake, at: Instant) -> Bool {

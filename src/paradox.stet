@@ -1,7 +1,7 @@
 // Decides whether recorded events can still happen, while some of the week is unwritten.
 import ./calendar { Instant, Pair, Time, Traveler, hours_per_week }
 import ./history { Event, History }
-import ./keepsakes { Keepsake, Standing, Verb }
+import ./keepsakes { Deed, Handling, Keepsake, Standing, Verb }
 
 const all_standings: [Standing; 5] = [
   :hidden,
@@ -19,10 +19,27 @@ pub fn find(week: History) -> Event? {
   // **No false paradox.**
   claim if result is some(event) { is_impossible(week, event) }
 
-  // **No missed paradox.**
+  // **No missed paradox,** however much of the week is still unwritten.
+  claim if result is none {
+    every event: Event { not is_impossible(week, event) }
+  }
+
   claim if result is none and week.is_complete() { week.is_consistent() }
 
+  // **The first one is named.** So it never takes the blame for an earlier event that can't happen.
+  claim every other: Event {
+    if result is some(event) and is_impossible(week, other) {
+      event.time < other.time
+        or (event.time == other.time
+          and (event.who == other.who or event.who == calendar.leader(event.time)))
+    }
+  }
+
   for time in 0..hours_per_week {
+    invariant every event: Event {
+      if event.time < time { not is_impossible(week, event) }
+    }
+
     first = calendar.leader(time)
     if impossible_event(week, time, first) is some(event) { return event }
     if impossible_event(week, time, first.partner()) is some(event) { return event }
@@ -52,24 +69,47 @@ spec fn is_kept(week: History, time: Time, who: Traveler) -> Bool {
 
 // Returns what a traveler has recorded for an hour, if it can't happen.
 pub fn impossible_event(week: History, time: Time, who: Traveler) -> Event? {
-  claim if result is some(event) { is_impossible(week, event) }
+  claim if result is some(event) {
+    event.time == time and event.who == who and is_impossible(week, event)
+  }
+
+  claim if result is none and week.deed(time, who) is some(deed) {
+    not is_impossible(week, Event { time, who, deed })
+  }
+
   claim if result is none and week.is_complete() { is_kept(week, time, who) }
   claim if week.deed(time, who) == :wait { result is none }
 
   deed = try week.deed(time, who)
   :handle(_, keepsake) = deed else return none
   outcomes = successors(week, keepsake, time, possible_standings(week, keepsake, time))
+  prove if not outcomes.is_empty() { could_be(week, keepsake, time + 1, outcomes[0]) }
   if outcomes.is_empty() { Event { time, who, deed } } else { none }
 }
 
 // Every standing that the keepsake could have at that instant.
 fn possible_standings(week: History, keepsake: Keepsake, at: Instant) -> List<Standing> {
   claim covers(result, week, keepsake, at)
+  claim every standing in result { could_be(week, keepsake, at, standing) }
 
   var possible: List<Standing> = [:hidden]
-  for time in 0..at { possible = successors(week, keepsake, time, possible) }
+  prove week.preserves(week) and week.is_sound(keepsake, 0) and week.replay(keepsake, 0) == :hidden
+  for time in 0..at {
+    invariant every standing in possible { could_be(week, keepsake, time, standing) }
+
+    possible = successors(week, keepsake, time, possible)
+  }
 
   possible
+}
+
+// Some way of filling the unwritten hours leaves the keepsake so at that instant.
+spec fn could_be(week: History, keepsake: Keepsake, at: Instant, standing: Standing) -> Bool {
+  any later: History {
+    later.preserves(week)
+      and later.is_sound(keepsake, at)
+      and later.replay(keepsake, at) == standing
+  }
 }
 
 // The list misses nothing, and has nothing extra once the week is complete.
@@ -107,6 +147,10 @@ fn successors(
     }
   }
 
+  claim if every before in possible { could_be(week, keepsake, time, before) } {
+    every after in result { could_be(week, keepsake, time + 1, after) }
+  }
+
   all_standings.filter(
     after => possible.any(before => may_become(week, keepsake, time, before, after))
   )
@@ -130,6 +174,22 @@ fn may_become(
     keepsake.outcome(before, week.handling(time, keepsake)) == after
   }
 
+  claim if result and could_be(week, keepsake, time, before) {
+    could_be(week, keepsake, time + 1, after)
+  }
+
+  prove every earlier: History, handling: Handling {
+    if earlier.preserves(week)
+        and earlier.is_sound(keepsake, time)
+        and may_do(week, keepsake, time, :forward, handling.forward)
+        and may_do(week, keepsake, time, :backward, handling.backward)
+        and keepsake.outcome(earlier.replay(keepsake, time), handling) == after {
+      could_be(week, keepsake, time + 1, after)
+    }
+  } by {
+    one_more_hour(week, keepsake, time, earlier, handling, after)
+  }
+
   any_verb.any(forward => {
     may_do(week, keepsake, time, :forward, forward) and any_verb.any(backward => {
       may_do(week, keepsake, time, :backward, backward)
@@ -140,4 +200,36 @@ fn may_become(
 
 fn may_do(week: History, keepsake: Keepsake, time: Time, who: Traveler, verb: Verb?) -> Bool {
   week.deed(time, who) is none or week.verb(time, who, keepsake) == verb
+}
+
+// A week that's been imagined up to an hour can go on with any handling that the record allows.
+proof fn one_more_hour(
+  week: History,
+  keepsake: Keepsake,
+  time: Time,
+  earlier: History,
+  handling: Handling,
+  after: Standing,
+) {
+  require earlier.preserves(week), earlier.is_sound(keepsake, time)
+  require may_do(week, keepsake, time, :forward, handling.forward)
+  require may_do(week, keepsake, time, :backward, handling.backward)
+  require keepsake.outcome(earlier.replay(keepsake, time), handling) == after
+  claim could_be(week, keepsake, time + 1, after)
+
+  deeds = Pair {
+    forward: week.deed(time, :forward) else deed_of(handling.forward, keepsake),
+    backward: week.deed(time, :backward) else deed_of(handling.backward, keepsake),
+  }
+
+  later = earlier.with_hour(time, deeds)
+  history.the_past_stands(earlier, time, deeds, keepsake)
+  prove later.handling(time, keepsake) == handling
+  prove later.preserves(week)
+  prove later.is_sound(keepsake, time + 1)
+  prove later.replay(keepsake, time + 1) == after
+}
+
+spec fn deed_of(verb: Verb?, keepsake: Keepsake) -> Deed {
+  if verb is some(done) { :handle(done, keepsake) } else { :wait }
 }

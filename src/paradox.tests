@@ -38,7 +38,8 @@ test "a handover is a paradox unless the partner does the other half" {
 }
 
 test "a paradox is declared at the very hour where the model runs out of ways" {
-  watched = [Keepsake.flute, :locket]
+  watched =
+    each([Keepsake.flute, :locket], [Keepsake.harmonica, :camera], [Keepsake.fiddle, :spyglass])
   var paradoxes = 0
   for seed in 0..400 {
     week = scribble(seed, watched)
