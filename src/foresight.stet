@@ -1,5 +1,7 @@
 // Searches for a way to finish a week. Unlike paradox.stet, this follows all the keepsakes
 // together, so it also sees when two events need the same free hour.
+part proofs/foresight
+
 import ./calendar { Instant, Pair, Time, Traveler, hours_per_week }
 import ./history { History }
 import ./keepsakes { Deed, all_deeds }
@@ -7,8 +9,17 @@ import ./world { World }
 
 // Whether the unwritten hours can be filled so that every recorded event happens.
 pub fn can_be_finished(week: History) -> Bool {
+  // **No false hope.**
+  claim if result { is_savable(week) }
+
   var search = Search { options: List.filled_by(hours_per_week, time => options_at(week, time)) }
+  prove are_options_for(search.options, week)
+  proof a_way_through_saves(week, search.options, 0, World(), week)
   search.can_finish_from(0, World())
+}
+
+pub spec fn is_savable(week: History) -> Bool {
+  any finished: History { finished.finishes(week) }
 }
 
 type Search {
@@ -17,7 +28,10 @@ type Search {
 }
 
 fn Search.can_finish_from(edit self, at: Instant, now: World) -> Bool {
+  proved require @options.size == hours_per_week
   decreases hours_per_week - at
+  claim @options == old @options
+  claim if result { has_way_through(old @options, at, now) }
 
   time = Time.of(at) else return true
   if not @tried.add((time, now)) { return false }
@@ -40,6 +54,8 @@ fn Search.choices(self, time: Time, now: World, who: Traveler) -> List<Deed> {
 // An unwritten hour is spent preparing for a recorded event, the most urgent first, or else
 // waiting.
 fn options_at(week: History, time: Time) -> Pair<List<Deed>> {
+  claim are_options_at(result, week, time)
+
   ahead = week.events().filter(event => event.time >= time)
   useful = all_deeds.filter_map(
     deed => ahead.find_where(event => may_help(deed, event.deed)).map(urgency => (urgency, deed))

@@ -101,6 +101,11 @@ pub spec fn History.is_consistent(self) -> Bool {
   }
 }
 
+// Whether this is a way for that week to end without a paradox.
+pub spec fn History.finishes(self, week: History) -> Bool {
+  @preserves(week) and @is_complete() and @is_consistent()
+}
+
 // ## Imagined weeks, for proofs that something could still happen
 
 pub spec fn History.with_hour(self, time: Time, deeds: Pair<Deed>) -> History {
