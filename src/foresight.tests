@@ -1,6 +1,8 @@
+import random
 import ./paradox
 import ./model
 import ./samples { flute_story, history_of, scribble }
+import ./wishes
 
 expect can_be_finished(History())
 expect can_be_finished(history_of(flute_story))
@@ -31,4 +33,29 @@ test "the search agrees with the model" {
   }
 
   expect crowded >= 20
+}
+
+// A busy week with a few hours rubbed out, and a few finds and mends left undone. It's mostly
+// written, or the model would be too slow to follow six keepsakes.
+fn worn_week(seed: u64) -> History {
+  var rng = random.new(seed), week = History()
+  for event in wishes.deal(seed).solution.events() {
+    if rng.chance(0.15) { continue }
+    is_undone = event.deed is :handle(:find | :mend, _) and rng.chance(0.15)
+    week.record(if is_undone { Event { ..event, deed: :wait } } else { event })
+  }
+
+  week
+}
+
+test "the search agrees with the model when all six keepsakes are in play" {
+  var finishable = 0, crowded = 0
+  for seed in 0..150 {
+    week = worn_week(u64(seed))
+    is_possible = model.first_dead_end(week.events(), Keepsake.all) is none
+    expect can_be_finished(week) == is_possible
+    if is_possible { finishable += 1 } else if paradox.find(week) is none { crowded += 1 }
+  }
+
+  expect finishable >= 40 and crowded >= 20
 }

@@ -23,8 +23,16 @@ pub fn History.event(self, time: Time, who: Traveler) -> Event? {
 
 // All that's recorded, in the order of the calendar.
 pub fn History.events(self) -> List<Event> {
+  claim every event: Event {
+    result.has(event) == (@deed(event.time, event.who) == event.deed)
+  }
+
   var events = List<Event>()
   for time in 0..hours_per_week {
+    invariant every event: Event {
+      events.has(event) == (event.time < time and @deed(event.time, event.who) == event.deed)
+    }
+
     for who in Traveler.all {
       if @event(time, who) is some(event) { events.push(event) }
     }
