@@ -107,6 +107,35 @@ pub fn Game.play(edit self, who: Traveler, deed: Deed) {
   // Nobody loses while they have a second chance.
   claim if succeeds and old @deja_vus.size < 3 { @ending() is not some(:paradox(_)) }
 
+  // **Refused only for cause.** In the player's own hour, a deed that can be done is accepted. One
+  // that can't is refused, unless it counts as breaking a handover.
+  claim if (old self).next_event(who, deed) is some(event) {
+    fails
+      == (paradox.is_impossible((old @week).with_event(event), event)
+        and not breaks_handover(old @week, event))
+  }
+
+  // **Deja vu comes exactly when it's due,** and is about the deed that was tried.
+  claim if succeeds and (old self).next_event(who, deed) is some(event) {
+    tried = (old @week).with_event(event)
+    if old @deja_vus.size < 3 and not foresight.is_savable(tried) {
+      @week == old @week
+        and @deja_vus
+          == old @deja_vus + [DejaVu { attempt: event, endangered: paradox.find(tried) }]
+    } else {
+      @week == tried and @deja_vus == old @deja_vus
+    }
+  }
+
+  // The harm that must never happen: a pair has a good week in mind, and the game gets in its way.
+  claim every plan: History {
+    if plan.finishes(old @week)
+        and (old self).hour_to_play(who) is some(time)
+        and plan.deed(time, who) == deed {
+      succeeds and @week.deed(time, who) == deed and @deja_vus == old @deja_vus
+    }
+  }
+
   if @ending() is not none { fail Refusal.game_over }
   time = @hour_to_play(who) else fail Refusal.partner_to_move
   event = Event { time, who, deed }
@@ -124,9 +153,26 @@ pub fn Game.play(edit self, who: Traveler, deed: Deed) {
   @week = draft
 }
 
+// What a move would record, or none if the game is over or it isn't that traveler's move.
+spec fn Game.next_event(self, who: Traveler, deed: Deed) -> Event? {
+  if @ending() is not none { return none }
+  Event { time: try @hour_to_play(who), who, deed }
+}
+
+// The partner has recorded half of a handover in that hour, and the deed is one that the mover
+// knows how to do.
+spec fn breaks_handover(week: History, event: Event) -> Bool {
+  week.deed(event.time, event.who.partner()) is some(:handle(:give | :receive, _))
+    and not (event.deed is :handle(:mend, keepsake) and keepsake.mender != event.who)
+}
+
 // A deed that can't be done is refused at no cost. But in an hour when a handover is owed, any
 // wrong deed breaks the partner's record, and refusing those would let a player guess for free.
 fn refusal_of(draft: History, event: Event) -> Refusal? {
+  proved require draft.deed(event.time, event.who) == event.deed
+  claim (result is not none)
+    == (paradox.is_impossible(draft, event) and not breaks_handover(draft, event))
+
   :handle(verb, keepsake) = event.deed else return none
   if verb is :mend and keepsake.mender != event.who { return :not_mender }
   if draft.deed(event.time, event.who.partner()) is some(partner_deed) {

@@ -44,6 +44,7 @@ pub fn History.events(self) -> List<Event> {
 pub fn History.record(edit self, event: Event) {
   require @deed(event.time, event.who) is none
   claim @deed(event.time, event.who) == event.deed
+  claim self == (old self).with_event(event)
 
   @hours[event.time].of(event.who) = event.deed
 }
@@ -115,6 +116,21 @@ pub spec fn History.finishes(self, week: History) -> Bool {
 }
 
 // ## Imagined weeks, for proofs that something could still happen
+
+pub spec fn History.with_event(self, event: Event) -> History {
+  claim every time: Time, who: Traveler {
+    if time == event.time and who == event.who {
+      result.deed(time, who) == event.deed
+    } else {
+      result.deed(time, who) == @deed(time, who)
+    }
+  }
+
+  var hours = @hours
+  hours[event.time] =
+    Pair<Deed?>.from(event.who, event.deed, @deed(event.time, event.who.partner()))
+  History { hours }
+}
 
 pub spec fn History.with_hour(self, time: Time, deeds: Pair<Deed>) -> History {
   claim every at: Time, who: Traveler {
