@@ -1,8 +1,9 @@
 // A slow model of the rules, which shares only plain types with the code. It follows every way that
 // the unwritten hours could go.
-import ./calendar { Traveler }
+import ./calendar { Day, Traveler }
 import ./history { Event }
 import ./keepsakes { Deed, Keepsake, Verb }
+import ./wishes { Wish }
 
 data Thing { keepsake: Keepsake, holder: Traveler? = none, is_mended: Bool = false }
 
@@ -92,3 +93,26 @@ pub fn is_looking_for(events: [Event], who: Traveler, keepsake: Keepsake, now: I
 }
 
 fn takes_having(deed: Deed) -> Bool { deed is :handle(:mend | :use | :give, _) }
+
+// ## Wishes
+
+// Whether a wish came true, in a week that's complete and consistent. It goes by the list of deeds:
+// a keepsake is mended if it has been mended more often than used.
+pub fn comes_true(events: [Event], who: Traveler, wish: Wish) -> Bool {
+  match wish {
+    :use(keepsake, day) => not done_on(events, who, :handle(:use, keepsake), day).is_empty()
+    :give(keepsake, day) => done_on(events, who, :handle(:give, keepsake), day)
+      .any(event => is_mended(events, keepsake, event.time))
+    :keep(keepsake) => has(events, who, keepsake, 21) and is_mended(events, keepsake, 21)
+  }
+}
+
+fn done_on(events: [Event], who: Traveler, deed: Deed, day: Day) -> List<Event> {
+  events.filter(event => event.who == who and event.deed == deed and event.time / 3 == Int(day))
+}
+
+fn is_mended(events: [Event], keepsake: Keepsake, now: Int) -> Bool {
+  earlier = events.filter(event => event.time < now).map(event => event.deed)
+  earlier.count(deed => deed == :handle(:mend, keepsake))
+    > earlier.count(deed => deed == :handle(:use, keepsake))
+}

@@ -1,8 +1,8 @@
 // What each traveler privately hopes for. No wish can come true without the partner.
 import random
-import ./calendar { Day, Hour, Pair, Traveler, hours_per_week }
+import ./calendar { Day, Hour, Pair, Time, Traveler, day_of, hours_per_week }
 import ./history { Event, History }
-import ./keepsakes { Deed, Keepsake, all_deeds }
+import ./keepsakes { Deed, Keepsake, Standing, all_deeds }
 import ./world { World }
 
 pub type Wish =
@@ -18,12 +18,37 @@ pub fn Wish.keepsake(self) -> Keepsake {
 
 // Whether the wish came true, in a week that's complete and consistent.
 pub fn Wish.is_granted(self, week: History, who: Traveler) -> Bool {
+  claim if week.is_consistent() { result == @comes_true(week, who) }
+
   match self {
     :use(keepsake, day) => day.times().any(time => week.verb(time, who, keepsake) == :use)
     :give(keepsake, day) => day.times().any(time => {
       week.verb(time, who, keepsake) == :give and week.standing(keepsake, time) == :whole(who)
     })
     :keep(keepsake) => week.standing(keepsake, hours_per_week) == :whole(who)
+  }
+}
+
+// The same, going by what became of the keepsake rather than by what the traveler wrote.
+pub spec fn Wish.comes_true(self, week: History, who: Traveler) -> Bool {
+  match self {
+    :use(keepsake, day) => goes_from_whole(week, keepsake, day, who, :broken(who))
+    :give(keepsake, day) => goes_from_whole(week, keepsake, day, who, :whole(who.partner()))
+    :keep(keepsake) => week.replay(keepsake, hours_per_week) == :whole(who)
+  }
+}
+
+spec fn goes_from_whole(
+  week: History,
+  keepsake: Keepsake,
+  day: Day,
+  who: Traveler,
+  after: Standing,
+) -> Bool {
+  any time: Time {
+    day_of(time) == day
+      and week.replay(keepsake, time) == :whole(who)
+      and week.replay(keepsake, time + 1) == after
   }
 }
 
@@ -48,6 +73,9 @@ pub data Deal { wishes: Pair<List<Wish>>, solution: History }
 
 // Imagines weeks at random, until one grants each traveler a wish of each kind.
 pub fn deal(seed: u64) -> Deal {
+  // **All six wishes can come true,** in one week.
+  claim grants_all(result.solution, result.wishes)
+
   var rng = random.new(seed)
   loop {
     solution = imagine_week(edit rng)
@@ -57,6 +85,18 @@ pub fn deal(seed: u64) -> Deal {
   }
 }
 
+// The week ends without a paradox, and each traveler has three wishes that come true in it.
+pub spec fn grants_all(week: History, wishes: Pair<List<Wish>>) -> Bool {
+  week.is_complete() and week.is_consistent() and every who: Traveler {
+    has_one_of_each_kind(wishes.of(who))
+      and every wish in wishes.of(who) { wish.comes_true(week, who) }
+  }
+}
+
+spec fn has_one_of_each_kind(wishes: [Wish]) -> Bool {
+  wishes is [:use(_, _), :give(_, _), :keep(_)]
+}
+
 const wishes_by_kind: List<List<Wish>> = [
   Keepsake.all.flat_map(keepsake => Day.all.map(day => Wish.use(keepsake, day))),
   Keepsake.all.flat_map(keepsake => Day.all.map(day => Wish.give(keepsake, day))),
@@ -64,8 +104,15 @@ const wishes_by_kind: List<List<Wish>> = [
 ]
 
 fn pick_wishes(edit rng: random.Rng, week: History, who: Traveler) -> List<Wish>? {
+  claim if result is some(picked) {
+    has_one_of_each_kind(picked) and every wish in picked { wish.is_granted(week, who) }
+  }
+
   var picked = List<Wish>()
-  for kind in wishes_by_kind {
+  for at, kind in wishes_by_kind {
+    invariant picked.size == at
+    invariant every i, wish in picked { wishes_by_kind[i].has(wish) and wish.is_granted(week, who) }
+
     candidates = kind.filter(wish => {
       picked.all(other => other.keepsake() != wish.keepsake())
         and wish.is_fair(who)
@@ -79,16 +126,27 @@ fn pick_wishes(edit rng: random.Rng, week: History, who: Traveler) -> List<Wish>
 }
 
 fn imagine_week(edit rng: random.Rng) -> History {
+  claim never panics
+  claim result.is_complete() and result.is_consistent()
+
   var week = History(), now = World()
   for time in 0..hours_per_week {
+    invariant now.is_reached_by(week, time)
+    invariant every later in time..hours_per_week, who: Traveler { week.deed(later, who) is none }
+
     leader = calendar.leader(time)
     follower = leader.partner()
     first = pick_deed(edit rng, deed => now.allows(leader, deed) and is_sensible(now, leader, deed))
+    spec reply = first.counterpart() else :wait
+    prove all_deeds.has(reply) and now.after(Pair.from(leader, first, reply)) is not none
     second = pick_deed(edit rng, deed => now.after(Pair.from(leader, first, deed)) is not none)
+    spec planned = week.with_hour(time, Pair.from(leader, first, second))
+    proof world.keeps_step(now, week, time, Pair.from(leader, first, second))
     now = now.after(Pair.from(leader, first, second))
       else panic("the second deed was picked to fit")
     week.record(Event { time, who: leader, deed: first })
     week.record(Event { time, who: follower, deed: second })
+    prove week == planned
   }
 
   week

@@ -34,5 +34,15 @@ test "every deal can be played so that all six wishes come true, with no deja vu
   expect model.first_dead_end(played.week.events(), Keepsake.all) is none
   for who in Traveler.all {
     expect wishes.of(who).count(wish => wish.is_granted(played.week, who)) == 3
+    expect wishes.of(who).count(wish => model.comes_true(played.week.events(), who, wish)) == 3
+  }
+}
+
+test "every wish is scored as the model says" (seed: u64, who: Traveler) {
+  week = deal(seed).solution
+  events = week.events()
+  for kind in wishes_by_kind {
+    expect kind.filter(wish => wish.is_granted(week, who))
+      == kind.filter(wish => model.comes_true(events, who, wish))
   }
 }
