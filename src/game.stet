@@ -153,6 +153,13 @@ pub fn Game.play(edit self, who: Traveler, deed: Deed) {
   @week = draft
 }
 
+// `play` as a value, so that a room and the store can claim to do just what it does.
+pub spec fn Game.after_move(self, who: Traveler, deed: Deed) -> Game fails Refusal {
+  var game = self
+  game.play(who, deed)
+  game
+}
+
 // What a move would record, or none if the game is over or it isn't that traveler's move.
 spec fn Game.next_event(self, who: Traveler, deed: Deed) -> Event? {
   if @ending() is not none { return none }

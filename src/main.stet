@@ -8,9 +8,13 @@ import tasks
 import server/listener
 import server/rate
 import server/saved_state
+import ./game
 import ./lobby
 import ./state { database }
 import ./talk
+
+// Every move goes through the check of a key.
+claim never uses game.Game.play except [state.State.play]
 
 data Options is cli.Cli {
   listen: net.Address,  // where players connect

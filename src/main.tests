@@ -71,6 +71,28 @@ test "a wrong code or key closes the connection, and an invitation isn't a key" 
   })
 }
 
+test "games that are played at once leave each other alone, and a key opens no other game" {
+  with_server(() => {
+    (ann_key, _) = start_game()
+    invitation = send("cy", "new Cy")
+    code = argument_of("join", invitation)
+    _ = send("di", "join {code} Di")
+    _ = receive("cy")
+
+    moves = [("ann", "find flute"), ("cy", "find locket"), ("di", "find flute")]
+    replies = simulate(only: [], () => tasks.map(moves, ((name, line)) => send(name, line)))
+    expect replies.all(reply => reply.starts_with("You found the "))
+    expect receive("bo") == ""
+    expect send("bo", "week") == "\nBo has recorded nothing.\n"
+    for (name, line) in moves {
+      expect send(name, "look").contains("\nYou have the {line.trim_prefix("find ")}.\n")
+    }
+
+    secret = ann_key.cut('-').1 else panic("a key has two parts")
+    expect send("thief", "resume {code}-{secret}").ends_with("No game here has that code or key.\n")
+  })
+}
+
 test "two players live a whole week, and both are told its story" {
   with_server(() => {
     _ = start_game()

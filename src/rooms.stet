@@ -5,6 +5,7 @@ import unicode
 import server/store
 import ./calendar { Pair, Traveler }
 import ./game { Ending, Game }
+import ./history { History }
 import ./keepsakes { Deed }
 import ./refusal { Refusal }
 import ./wishes { Wish }
@@ -28,6 +29,22 @@ pub Room is store.Row
 
 pub fn Room.new(take dealt: Pair<List<Wish>>) -> Room { Room { wishes: dealt, game: Game() } }
 
+// Whether everyone who sat in the earlier room has the same seat, key and wishes in this one.
+pub fn Room.keeps_players_of(self, earlier: Room) -> Bool {
+  @wishes == earlier.wishes
+    and Traveler.all.all(
+      who => earlier.seats.of(who) is none or @seats.of(who) == earlier.seats.of(who)
+    )
+}
+
+pub spec fn Room.opens(self, who: Traveler, key: Str) -> Bool {
+  @seats.of(who)?.key_hash == sha256.sha256(key)
+}
+
+pub spec fn Room.has_grantable_wishes(self) -> Bool {
+  any week: History { wishes.grants_all(week, @wishes) }
+}
+
 // A room's code invites a partner, and is short enough to read aloud.
 pub fn new_code() -> Text { codec.hex(Random.bytes(5)) }
 
@@ -43,6 +60,9 @@ pub fn Room.sit(edit self, who: Traveler, name: Name, key: Str) {
     if (old @seats).of(seated) is not none { @seats.of(seated) == (old @seats).of(seated) }
   }
 
+  claim if succeeds { @opens(who, key) }
+  claim @seats.of(who.partner()) == (old @seats).of(who.partner()) and @game == old @game
+
   if @seats.of(who) is not none { fail Refusal.seat_taken }
   @seats.of(who) = Seat { name, key_hash: sha256.sha256(key) }
 }
@@ -51,12 +71,25 @@ pub fn Room.free_seat(self) -> Traveler? { Traveler.all.first_where(who => @seat
 
 pub fn Room.seat_for(self, key: Str) -> Traveler? {
   claim if result is some(who) { @seats.of(who)?.key_hash == sha256.sha256(key) }
+  claim if result is none {
+    every who: Traveler { not @opens(who, key) }
+  }
 
   hash = sha256.sha256(key)
   Traveler.all.first_where(who => @seats.of(who)?.key_hash == hash)
 }
 
 pub fn Room.play(edit self, who: Traveler, deed: Deed) {
+  claim if fails { identical(self, old self) }
+  claim @seats == old @seats
+
+  // Once both are seated, a move does what the game's rules say.
+  claim if (old self).free_seat() is not none {
+    fails :no_partner
+  } else {
+    if (old @game).after_move(who, deed) returns next { succeeds and @game == next } else { fails }
+  }
+
   if @free_seat() is not none { fail Refusal.no_partner }
   @game.play(who, deed)
 }

@@ -33,12 +33,46 @@ pub State is saved_state.Stored {
       later.game.week.preserves(earlier.game.week)
     })
 
-    tx.guard_rule("a recorded event is never changed", records_stand)
+    kept_records = tx.keeps_rule("a recorded event is never changed", records_stand)
+    proved require kept_records
+
+    players_stay = after.rooms.all_changes(before.rooms, (_, old_room, new_room) => {
+      (some(earlier), some(later)) = (old_room, new_room) else return true
+      later.keeps_players_of(earlier)
+    })
+
+    kept_players = tx.keeps_rule("a player keeps their seat, key and wishes", players_stay)
+    proved require kept_players
+
+    now = tx.now
+    games_last = after.rooms.all_changes(before.rooms, (_, old_room, new_room) => {
+      match (old_room, new_room) {
+        (_, some(saved)) => saved.last_used == now
+        (some(removed), none) => now - removed.last_used >= 24h * 30
+        (none, none) => true
+      }
+    })
+
+    kept_games = tx.keeps_rule("a game lasts thirty days from its last change", games_last)
+    proved require kept_games
   }
 }
 
 // Returns the key to the first seat.
 pub fn State.open_room(edit self, name: Name, who: Traveler, now: Moment) -> Text {
+  claim fails == ((old @rooms).size() >= (old @rooms).max_rows)
+
+  // It takes no other game's place, and its wishes can all come true.
+  claim if succeeds {
+    any code: Text {
+      (old @rooms).row(code) is none
+        and @rooms.differs_only_at(old @rooms, code)
+        and @rooms.row(code) is some(room)
+        and room.opens(who, result)
+        and room.has_grantable_wishes()
+    }
+  }
+
   if @rooms.size() >= @rooms.max_rows { fail Refusal.server_full }
   var code = rooms.new_code()
   while @rooms.has(code) { code = rooms.new_code() }
@@ -52,6 +86,18 @@ pub fn State.open_room(edit self, name: Name, who: Traveler, now: Moment) -> Tex
 
 // Returns the key to the second seat.
 pub fn State.join_room(edit self, code: Str, name: Name, now: Moment) -> Text {
+  claim succeeds == ((old @rooms).row(code) is some(room) and room.free_seat() is not none)
+
+  // It fills the free seat, and does nothing to this game or any other.
+  claim if succeeds {
+    @rooms.differs_only_at(old @rooms, code)
+      and (old @rooms).row(code) is some(earlier)
+      and @rooms.row(code) is some(later)
+      and earlier.free_seat() is some(who)
+      and later.opens(who, result)
+      and later.game == earlier.game
+  }
+
   var room = @rooms.get(code) else fail Refusal.no_such_game
   key = rooms.new_key(code)
   room.sit(room.free_seat() else fail Refusal.seat_taken, name, key)
@@ -63,6 +109,12 @@ pub fn State.has_room(self, code: Str) -> Bool { @rooms.has(code) }
 
 // Every look and every move goes through this check of the player's key.
 pub fn State.unlock(self, key: Str) -> (Room, Traveler) {
+  claim if @rooms.row(rooms.code_of(key)) is some(room) and room.seat_for(key) is some(who) {
+    succeeds and result == (room, who)
+  } else {
+    fails :no_such_game
+  }
+
   room = @rooms.get(rooms.code_of(key)) else fail Refusal.no_such_game
   who = room.seat_for(key) else fail Refusal.no_such_game
   (room, who)
@@ -71,6 +123,35 @@ pub fn State.unlock(self, key: Str) -> (Room, Traveler) {
 // `offered` is the hour that the player was last asked about. A deed can't be taken back, so it
 // mustn't land in an hour that they haven't seen.
 pub fn State.play(edit self, key: Str, offered: Time?, deed: Deed, now: Moment) {
+  claim if fails { identical(self, old self) }
+
+  // **Other games are left alone.**
+  claim every code: Text {
+    code == rooms.code_of(key) or @rooms.row(code) == (old @rooms).row(code)
+  }
+
+  // **Nobody else can play my part.** All that a move writes is its deed, in the hour that was
+  // offered, for the seat that its key opens.
+  claim every code: Text, time: Time, who: Traveler {
+    if (old @rooms).row(code) is some(earlier) {
+      @rooms.row(code) is some(later)
+        and (later.game.week.deed(time, who) == earlier.game.week.deed(time, who)
+          or (earlier.opens(who, key)
+            and offered == time
+            and later.game.week.deed(time, who) == deed))
+    }
+  }
+
+  // With the right key, a partner and the right hour, it does just what the game's rules say.
+  claim if (old self).unlock(key) returns (earlier, who)
+      and earlier.free_seat() is none
+      and earlier.game.hour_to_play(who) == offered
+      and earlier.game.after_move(who, deed) returns next {
+    succeeds and @rooms.row(rooms.code_of(key))?.game == next
+  } else {
+    fails
+  }
+
   (saved, who) = @unlock(key)
   if saved.game.hour_to_play(who) != offered { fail Refusal.moved_on }
   var room = saved

@@ -1,3 +1,4 @@
+import ./calendar { Pair }
 import ./samples
 
 test "the store refuses a change that rewrites an event" {
@@ -12,4 +13,44 @@ test "the store refuses a change that rewrites an event" {
   )
   saved_state.run_rules(before, after, edit tx)
   expect (tx.broken_rule is not none) == is_rewritten
+}
+
+// Whether the rules let a stored room be replaced by another, or be removed, after that long.
+fn may_change(earlier: Room, later: Room?, elapsed: Duration) -> Bool {
+  var before = State {}
+  before.rooms.insert("code", earlier)
+
+  var after = copy before, tx = saved_state.fake_tx("", Moment.epoch() + elapsed)
+  if later is some(room) { after.rooms.put("code", room) } else { after.rooms.remove("code") }
+  saved_state.run_rules(before, after, edit tx)
+  tx.broken_rule is none
+}
+
+fn room_for_one(name: Name, key: Str, wish: wishes.Wish) -> Room {
+  var room = Room(Pair { forward: [], backward: [wish] })
+  room.sit(:forward, name, key)
+  room
+}
+
+test "the store lets a seat be filled, but refuses a change of name, key or wishes" {
+  earlier = room_for_one("Ann", "a", :keep(:flute))
+  var joined = copy earlier
+  joined.sit(:backward, "Bo", "b")
+  expect may_change(earlier, joined, 0s)
+  expect not may_change(joined, earlier, 0s)
+  expect not may_change(earlier, room_for_one("Cy", "a", :keep(:flute)), 0s)
+  expect not may_change(earlier, room_for_one("Ann", "c", :keep(:flute)), 0s)
+  expect not may_change(earlier, room_for_one("Ann", "a", :keep(:fiddle)), 0s)
+}
+
+test "the store refuses to remove a game early, or to save one without its date" {
+  room = samples.room_after(0, [])
+  expect may_change(room, none, 24h * 30)
+  expect not may_change(room, none, 24h * 30 - 1s)
+
+  var played = copy room
+  played.play(:forward, :wait)
+  expect not may_change(room, played, 1h)
+  played.last_used = Moment.epoch() + 1h
+  expect may_change(room, played, 1h)
 }
