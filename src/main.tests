@@ -102,13 +102,7 @@ test "two players live a whole week, and both are told its story" {
       expect not told.contains("wished to")
       move = samples.next_move(mirror, plan)
       mirror.play(move.who, move.deed)
-      line: Text = if move.deed is :handle(verb, thing) {
-        "{verb.name} {thing.name}"
-      } else {
-        "wait"
-      }
-
-      told = send(if move.who is :forward { "ann" } else { "bo" }, line)
+      told = send(if move.who is :forward { "ann" } else { "bo" }, samples.line_for(move.deed))
     }
 
     for story in [told, receive("ann"), send("bo", "week")] {

@@ -2,6 +2,7 @@ import random
 import ./calendar { Pair, Traveler }
 import ./keepsakes { Deed, Keepsake, all_deeds }
 import ./model
+import ./refusal { Refusal }
 import ./rooms { Room }
 import ./samples { deed, flute_story, room_after, view_of }
 import ./wishes
@@ -227,6 +228,11 @@ fn wayward_move(edit rng: random.Rng, room: Room, plan: history.History) -> Even
   }
 }
 
+fn refusal_of(edit room: Room, move: Event) -> Refusal? {
+  room.play(move.who, move.deed) catch refusal { return refusal }
+  none
+}
+
 fn seated(take dealt: Pair<List<wishes.Wish>>) -> Room {
   var room = Room(dealt)
   room.sit(:forward, "Ann", "a")
@@ -244,12 +250,16 @@ test "however a game is played, it ends as the model says, and keeps the partner
   var twin = seated(Pair.from(reader, deal.wishes.of(reader), []))
   while room.game.ending() is none {
     before = view_of(room, reader)
-    expect opening(before) == opening(view_of(twin, reader))
+    twin_before = view_of(twin, reader)
+    expect opening(before) == opening(twin_before)
 
     move = wayward_move(edit rng, room, deal.solution)
-    room.play(move.who, move.deed) catch _ { continue }
-    twin.play(move.who, move.deed)
+    refusal = refusal_of(edit room, move)
+    expect refusal_of(edit twin, move) == refusal
+    if refusal is not none { continue }
+
     told = news(before, view_of(room, reader))
+    expect room.game.ending() is not none or told == news(twin_before, view_of(twin, reader))
     expect move.who != reader or not told.is_empty()
   }
 

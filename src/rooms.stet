@@ -125,3 +125,11 @@ pub fn Room.view(self, who: Traveler) -> View? {
     partner_wishes: if ending is none { none } else { @wishes.of(who.partner()) },
   }
 }
+
+// The rooms are the same, except perhaps for what the reader's partner wishes.
+pub spec fn Room.is_twin_of(self, other: Room, reader: Traveler) -> Bool {
+  @seats == other.seats
+    and @game == other.game
+    and @last_used == other.last_used
+    and @wishes.of(reader) == other.wishes.of(reader)
+}

@@ -19,6 +19,11 @@ pub fn deed(text: Str) -> Deed {
   }
 }
 
+// What a player types to do a deed.
+pub fn line_for(done: Deed) -> Text {
+  if done is :handle(verb, keepsake) { "{verb.name} {keepsake.name}" } else { "wait" }
+}
+
 // Reads an event such as "monday morning forward: find flute".
 pub fn event(text: Str) -> Event {
   (heading, rest) = text.cut(':')

@@ -1,10 +1,12 @@
 // The stored data, and the rules that every change to it has to follow.
+part secrecy
+
 import server/saved_state
 import server/store
 import ./calendar { Time, Traveler }
 import ./keepsakes { Deed }
 import ./refusal { Refusal }
-import ./rooms { Name, Room }
+import ./rooms { Name, Room, View }
 import ./wishes
 
 const max_rooms = 100_000
