@@ -225,6 +225,17 @@ test "a line that's too long closes the connection" {
   })
 }
 
+test "silence closes a connection after ten minutes, or two hours with a seat" {
+  with_server(() => {
+    is_seated = each(false, true)
+    _ = send("ann", if is_seated { "new Ann" } else { "help" })
+    wait(if is_seated { 119m } else { 9m }, jumps: 10)
+    expect receive("ann") == ""
+    wait(2m, jumps: 10)
+    expect receive("ann") == "You've been quiet for a while. Goodbye for now.\n"
+  })
+}
+
 test "a shutdown doesn't wait for an idle player" {
   with_server(() => {
     _ = send("ann", "new Ann")

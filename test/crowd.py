@@ -1,5 +1,6 @@
 #!/usr/bin/env python3
-# Forty pairs play at once on the built server, which is killed on their Thursday morning.
+# Forty pairs play at once on the built server, which is killed on their Thursday morning. Then
+# some more make the move that takes the longest search known, under the real limits.
 # The test runner sets PROGRAM and PORT.
 import asyncio
 import os
@@ -49,13 +50,18 @@ class Player:
         return story
 
 
-async def first_half():
+async def new_game():
     ann, bo = await Player().connect(), await Player().connect()
     invitation = await ann.say("new Ann", " NAME\n")
     code = re.search(r"  join (\w+)", invitation)[1]
     arrival = await bo.say(f"join {code} Bo", "Your week")
+    return ann, bo, [re.search(r"resume \S+", told)[0] for told in (invitation, arrival)]
+
+
+async def first_half():
+    ann, bo, resumes = await new_game()
     await asyncio.gather(ann.play(ANN[:9], "Turn 4"), bo.play(BO[:9], "Turn 4"))
-    return [re.search(r"resume \S+", told)[0] for told in (invitation, arrival)]
+    return resumes
 
 
 async def second_half(resume, deeds):
@@ -64,6 +70,17 @@ async def second_half(resume, deeds):
     story = await player.play(deeds[9:], "wishes came true")
     assert "=== ONE HISTORY ===" in story, story
     assert story.count("ended the week with Bo, broken") == 6, story
+
+
+# With Ann idle, Bo can't afford to idle all Friday. The search tries 84,000 worlds to be sure.
+async def longest_search():
+    ann, bo, resumes = await new_game()
+    await asyncio.gather(ann.play(IDLE * 2, "Turn 3"), bo.play(BO[:6] + IDLE[:2], "evening"))
+    bo = await Player().connect()
+    await bo.say(resumes[1], "> Friday evening. What do you do?\n")
+    warning = await bo.say("wait", "> Friday evening. What do you do?\n")
+    assert warning.startswith("Deja vu!") and "too few hours" in warning, warning
+    assert await bo.say("receive flute", "\n") == "You received the flute from Ann.\n"
 
 
 def start_server():
@@ -83,6 +100,7 @@ async def main():
         server = start_server()
         seats = [seat for resumes in games for seat in zip(resumes, (ANN, BO))]
         await asyncio.gather(*(second_half(*seat) for seat in seats))
+        await asyncio.gather(*(longest_search() for _ in range(3)))
         server.terminate()
         assert server.wait(10) == 0
     finally:
