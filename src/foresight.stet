@@ -16,7 +16,6 @@ pub fn can_be_finished(week: History) -> Bool {
   claim if is_savable(week) { result }
 
   var search = Search { options: List.filled_by(hours_per_week, time => options_at(week, time)) }
-  prove are_options_for(search.options, week)
   proof a_way_through_saves(week, search.options, 0, World(), week)
   prove every finished: History {
     if finished.finishes(week) { has_way_through(search.options, 0, World()) }

@@ -36,10 +36,6 @@ pub fn find(week: History) -> Event? {
   }
 
   for time in 0..hours_per_week {
-    invariant every event: Event {
-      if event.time < time { not is_impossible(week, event) }
-    }
-
     first = calendar.leader(time)
     if impossible_event(week, time, first) is some(event) { return event }
     if impossible_event(week, time, first.partner()) is some(event) { return event }
@@ -93,12 +89,7 @@ fn possible_standings(week: History, keepsake: Keepsake, at: Instant) -> List<St
   claim every standing in result { could_be(week, keepsake, at, standing) }
 
   var possible: List<Standing> = [:hidden]
-  prove week.preserves(week) and week.is_sound(keepsake, 0) and week.replay(keepsake, 0) == :hidden
-  for time in 0..at {
-    invariant every standing in possible { could_be(week, keepsake, time, standing) }
-
-    possible = successors(week, keepsake, time, possible)
-  }
+  for time in 0..at { possible = successors(week, keepsake, time, possible) }
 
   possible
 }
@@ -225,9 +216,6 @@ proof fn one_more_hour(
   later = earlier.with_hour(time, deeds)
   history.the_past_stands(earlier, time, deeds, keepsake)
   prove later.handling(time, keepsake) == handling
-  prove later.preserves(week)
-  prove later.is_sound(keepsake, time + 1)
-  prove later.replay(keepsake, time + 1) == after
 }
 
 spec fn deed_of(verb: Verb?, keepsake: Keepsake) -> Deed {

@@ -131,6 +131,7 @@ fn imagine_week(edit rng: random.Rng) -> History {
 
   var week = History(), now = World()
   for time in 0..hours_per_week {
+    // The week so far is consistent, because the world has followed it hour by hour.
     invariant now.is_reached_by(week, time)
     invariant every later in time..hours_per_week, who: Traveler { week.deed(later, who) is none }
 

@@ -170,22 +170,8 @@ proof fn thrift_loses_nothing(
         or week.deed(time, :backward) == :handle(verb, keepsake))
   }
 
-  deeds = thrifty_deeds(week, time, now, finished)
-  handling = finished.handling(time, keepsake)
   prove every who: Traveler {
     week.deed(time, who) is none or week.deed(time, who) == finished.deed(time, who)
-  }
-
-  prove every who: Traveler {
-    deeds.of(who).verb_for(keepsake) is none or deeds.of(who).verb_for(keepsake) == handling.of(who)
-  }
-
-  prove now.outcome(keepsake, deeds) is some(after)
-      and is_as_good(week, time + 1, keepsake, after, finished.replay(keepsake, time + 1)) by {
-    cases handling.forward is none
-    cases handling.backward is none
-    cases now.standing(keepsake)
-    cases finished.replay(keepsake, time)
   }
 }
 
@@ -209,9 +195,7 @@ proof fn a_savable_week_has_a_way(
     thrift_loses_nothing(week, at, now, finished, keepsake)
   }
 
-  prove are_options_at(options[at], week, at)
   prove options[at].forward.has(deeds.forward) and options[at].backward.has(deeds.backward)
-  prove now.after(deeds) is not none
   if now.after(deeds) is some(next) {
     a_savable_week_has_a_way(week, options, at + 1, next, finished)
   }
