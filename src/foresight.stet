@@ -54,24 +54,14 @@ fn Search.can_finish_from(edit self, at: Instant, now: World) -> Bool {
   forward_choices = @choices(time, now, :forward)
   for row, forward in forward_choices {
     invariant @options == old @options
-    invariant every entry in @tried {
-      entry == (time, now)
-        or (old @tried).has(entry)
-        or not has_way_through(old @options, entry.0, entry.1)
-    }
-
+    invariant adds_only_dead_ends(@tried, old @tried, old @options, (time, now))
     invariant every first in forward_choices[..row], second in backward_choices {
       not leads_on(old @options, time, now, Pair { forward: first, backward: second })
     }
 
     for column, backward in backward_choices {
       invariant @options == old @options
-      invariant every entry in @tried {
-        entry == (time, now)
-          or (old @tried).has(entry)
-          or not has_way_through(old @options, entry.0, entry.1)
-      }
-
+      invariant adds_only_dead_ends(@tried, old @tried, old @options, (time, now))
       invariant every second in backward_choices[..column] {
         not leads_on(old @options, time, now, Pair { forward, backward: second })
       }

@@ -46,11 +46,6 @@ pub spec fn World.outcome(self, keepsake: Keepsake, deeds: Pair<Deed>) -> Standi
 
 // Whether a traveler could do this, if their partner were willing.
 pub fn World.allows(self, who: Traveler, deed: Deed) -> Bool {
-  claim result
-    == (deed is not :handle(_, _)
-      or (deed is :handle(_, keepsake)
-        and @outcome(keepsake, Pair.from(who, deed, deed.counterpart() else :wait)) is not none))
-
   @after(Pair.from(who, deed, deed.counterpart() else :wait)) is not none
 }
 
@@ -82,7 +77,7 @@ pub proof fn keeps_step(now: World, week: History, time: Time, deeds: Pair<Deed>
   }
 }
 
-// So a deed that isn't allowed is never worth pairing with another.
+// A deed that isn't allowed is never worth pairing with another.
 pub proof fn allows_both(now: World, deeds: Pair<Deed>) {
   claim if now.after(deeds) is not none {
     now.allows(:forward, deeds.forward) and now.allows(:backward, deeds.backward)

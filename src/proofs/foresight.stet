@@ -27,6 +27,18 @@ spec fn are_dead_ends(
   }
 }
 
+// Whatever has been tried since is a dead end, apart from the world that's being searched from.
+spec fn adds_only_dead_ends(
+  tried: Set<(Time, World)>,
+  earlier: Set<(Time, World)>,
+  options: [Pair<List<Deed>>],
+  current: (Time, World),
+) -> Bool {
+  every entry in tried {
+    entry == current or earlier.has(entry) or not has_way_through(options, entry.0, entry.1)
+  }
+}
+
 spec fn are_options_for(options: [Pair<List<Deed>>], week: History) -> Bool {
   options.size == hours_per_week and every time: Time { are_options_at(options[time], week, time) }
 }
