@@ -31,6 +31,7 @@ pub fn Game.ending(self) -> Ending? {
 
   // A paradox is declared as soon as there is one.
   claim (result is some(:paradox(_))) == any event: Event { paradox.is_impossible(@week, event) }
+  claim if result is some(:paradox(event)) { paradox.find(@week) == event }
 
   if paradox.find(@week) is some(event) { return :paradox(event) }
   if @now(:forward) is none and @now(:backward) is none { :consistent } else { none }

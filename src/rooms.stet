@@ -110,6 +110,12 @@ pub fn View.partner_name(self) -> Str { @names.of(@who.partner()) }
 pub fn Room.view(self, who: Traveler) -> View? {
   claim if result is some(view) { view.game == @game and view.ending == @game.ending() }
 
+  claim (result is none) == (@free_seat() is not none)
+  claim if result is some(view) {
+    view.who == who
+      and (view.partner_wishes is none or view.partner_wishes == @wishes.of(who.partner()))
+  }
+
   // **Private wishes.**
   claim if result is some(view) {
     view.wishes == @wishes.of(who) and (view.partner_wishes is none) == (@game.ending() is none)
