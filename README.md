@@ -43,23 +43,43 @@ When a recorded event can no longer happen, the server names it as a paradox, an
 
 ## What's proved
 
-- A move never changes a recorded event. It writes nothing but the mover's own deed in the hour that they've come to, and a refused move changes nothing. The store also checks, on every save, that a game's recorded events are unchanged.
-- A game ends in a paradox only with a recorded event that can't happen however the unwritten hours are filled, short of undoing something that was done to its keepsake earlier in the week. A week that could still be made consistent is never lost.
+**The record**
+- An hour's deeds can do to a keepsake just what the table above says, for all six. The other proofs rest on that.
+- A move never changes a recorded event. It writes nothing but the mover's own deed in the hour that they've come to, and a refused move changes nothing.
 - If a game ends without a paradox, every hour is written, and every event happens when the week is played through from Monday.
 - In such a week no keepsake is in two places: going by each partner's own deeds, they never both have it at once, and both accounts agree with the keepsake's history.
-- In the two lists that a Thursday screen's hands are printed from, no keepsake is with both partners, and each that either has recorded a deed with before that moment is with one of them. However the week is then finished without a paradox, whoever is listed with a keepsake had it at that moment. Printing the lists is only tested.
-- Until the game ends, one partner can always move. No move causes a paradox while a deja vu is left.
-- The view that a player's screen is made from has their partner's wishes only once the game is over. A key opens only a seat that holds its hash, and a newcomer can't take a seat that's filled.
+- In the two lists that a Thursday screen's hands are printed from, no keepsake is with both partners, and each that either has recorded a deed with before that moment is with one of them. However the week is then finished without a paradox, whoever is listed with a keepsake had it at that moment.
 
-These claims rest on one function that says what an hour's deeds do to a keepsake. It's proved that a keepsake leaves someone's hands only by a handover, and is mended only by its mender. The rest of that function is tested.
+**Paradoxes and deja vu**
+- A game ends in a paradox exactly when a recorded event can't happen however the unwritten hours are filled, short of undoing something that was done to its keepsake earlier in the week. The ending holds the first such event. A week that could still be made consistent is never lost.
+- In a player's own hour, a deed that can be done is accepted. One that can't is refused, unless it counts as breaking a handover that's owed.
+- While a deja vu is left, an accepted deed costs one exactly when the week could no longer be finished with it. Otherwise it's recorded. So a pair who follow any consistent plan are never refused a deed in its hour, and never warned.
+- Until the game ends, one partner can always move. No move causes a paradox while a deja vu is left.
+
+**Wishes**
+- Each player of a new game has a wish of each kind, and one complete, consistent week grants all six. The dealer draws weeks until one will do, and it isn't proved that it stops.
+- In a consistent week, a wish counts as granted exactly when the keepsake's history bears it out.
+- Until the game is over, the view that a player's screens are made from is the same whatever their partner wishes, and so is whether a move is refused, and why. This says nothing of timing, or of what a player might guess from their own wishes, which come from the same week.
+
+**Seats and stored games**
+- A key opens only a seat that holds its hash, and a newcomer can't take a seat that's filled. Starting or joining a game changes no other.
+- A stored move writes no deed but its own, for the seat that its key opens, in the hour that was offered. It leaves every other game alone. With the right key and hour, and a partner, it does just what the game's rules say. The server has no other way to make a move.
+- No change to the store alters a recorded event, or a seated player's name, key or wishes, or removes a game less than thirty days after its last change. These three are also checked on every save.
+
+The proofs take the store's tables and SHA-256 on trust. Most are about calls that return, so they don't rule out a panic, or a search that outruns a connection's limits. They stop at the view and the stored game: nothing that's printed is proved.
 
 ## What's only tested
 
-- That a paradox is declared as soon as there is one, and that deja vu comes exactly when the week would be doomed. Both are compared with a slow model.
-- That Thursday's screens show exactly what the rules above say, including what a partner is looking for. They're compared with the slow model too.
-- That every deal has a week which grants all six wishes, and the scoring of wishes.
-- The order of turns, and all the text: hints, which diary pages are open, the paradox's name and the final story.
-- The server: reading commands, sending each player their own view, players who act at once, limits, and that a move which was reported survives a crash or a power failure.
+- That a connection uses its own key, and is sent its own view. For secret wishes, twin games are played over the server's connections, and all that one player is sent is compared byte for byte: screens, news, refusals and every topic.
+- That Thursday's screens show exactly what the rules above say, including what a partner is looking for. They're compared with a slow model.
+- Who mends which keepsake, the order of turns, and which reason a refusal gives.
+- All the text: hints, which diary pages are open, the paradox's name, and the final story with its score.
+- The server: reading commands, that the key it hands out leads back to its game, players who act at once, limits, removing old games, and that a move which was reported survives a crash or a power failure.
+- That the search stays within a connection's time and memory. The built server is given the longest one known, of 84,000 worlds.
+
+Paradoxes, the search and the scoring of wishes are also compared with the slow model, on all six keepsakes, in case a claim shares a mistake with the code.
+
+The slowing of wrong invitation codes is neither proved nor tested, since it doesn't apply to a local address.
 
 ## The code
 
@@ -71,5 +91,6 @@ These claims rest on one function that says what an hour's deeds do to a keepsak
 | meeting | Who has and needs what on Thursday |
 | wording, reminders, narration, chronicle, manual | What players read |
 | rooms, state | Seats and keys, and the store |
+| secrecy, proofs/foresight | Proofs that wishes stay secret, and that the search is right |
 | commands, lobby, talk, main | The connection and the server |
 | model.tests, samples.tests | The slow model, and helpers for tests |
