@@ -29,5 +29,6 @@
 - A deed isn't recorded if the game moved to another hour before the player was shown it.
 - A name is one word of up to 20 letters. Capitals don't matter in anything else, and "the" may come before a keepsake.
 - A mistyped line leaves the connection open. It's closed after a wrong code or key, a line of over 256 bytes, or silence for ten minutes (two hours with a seat).
+- After 30 wrong codes, a public address gets one try at joining every two seconds. Keys aren't slowed.
 - A seat may have several connections. A lost key can't be replaced.
 - A game is removed 30 days after its last move. The server holds 100,000 games, and one address may start 200 a day.

@@ -1,4 +1,5 @@
 // These tests run the real main on a simulated network, disk and clock.
+import fake_net
 import tasks
 import server/scenarios {
   checkpoint, move_clock, power_loss, send_sigterm, set_disk_fault, start, wait, write_bytes,
@@ -18,6 +19,21 @@ fn send(connection: Str, line: Str) -> Text {
 }
 
 fn receive(connection: Str) -> Text { write_bytes(connection, "", 1s).bytes().utf8_lossy() }
+
+// Two public addresses. The named connections come from a local one.
+const home = fake_net.nth_address(1)
+const guesser = fake_net.nth_address(3)
+
+// Connects from that address, sends one line and quits. Returns all that the server said.
+fn visit_from(address: Str, line: Str) -> Text {
+  fake_net.at(address)
+  :ok(socket) = Net.connect("127.0.0.1", scenarios.port) else panic("the server isn't listening")
+  _ = Net.write(socket, "{line}\nquit\n")
+
+  var told = List<u8>()
+  while Net.read(socket, edit told, 4096) is :ok(_) {}
+  told.utf8_lossy()
+}
 
 // Returns what the server told the player to type after that command.
 fn argument_of(command: Str, told: Str) -> Text {
@@ -207,6 +223,27 @@ test "one address can start two hundred games in a day" {
     for count in 1..=201 {
       expect send("{count}", "new Ann\nquit").contains("too many tries") == (count > 200)
     }
+
+    expect visit_from(home, "new Cy").contains("  join ")
+    wait(25h, jumps: 10)
+    expect send("next day", "new Ann").contains("  join ")
+  })
+}
+
+test "guessing at codes is slowed, even when a guess is right, and only for the guesser" {
+  with_server(() => {
+    (key, _) = start_game()
+    codes = ["cy", "di"].map(name => argument_of("join", send(name, "new Cy")))
+
+    replies = tasks.map_index(40, guess => visit_from(guesser, "join {guess} Eve"))
+    expect replies.count(reply => reply.contains("No game here has that code or key.")) == 30
+    expect replies.count(reply => reply.contains("too many tries")) == 10
+    expect visit_from(guesser, "join {codes[0]} Eve").contains("too many tries")
+
+    expect visit_from(guesser, "resume {key}").contains("What do you do?")
+    expect visit_from(home, "join {codes[0]} Flo").contains("What do you do?")
+    wait(2s)
+    expect visit_from(guesser, "join {codes[1]} Eve").contains("What do you do?")
   })
 }
 
