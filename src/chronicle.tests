@@ -1,4 +1,7 @@
+import random
+import ./model
 import ./samples { flute_story, room_after, view_of }
+import ./wishes
 
 fn told_to(room: rooms.Room, who: Traveler) -> Text {
   tell(view_of(room, who), room.game.ending() else panic("the game isn't over"))
@@ -46,3 +49,128 @@ test "a paradox names its event" {
 
 expect point_of_view(view_of(room_after(0, []), :forward), :forward)
   == "\nAnn has recorded nothing.\n"
+
+// ## Reading the story back
+
+fn name_of(who: Traveler) -> Str {
+  if who is :forward { "Ann" } else { "Bo" }
+}
+
+// The text from a heading to the next one.
+fn section(story: Str, heading: Str) -> Text {
+  (story.cut_text("=== {heading} ===\n").1 else panic("no such heading")).cut_text("===").0
+}
+
+fn words_of(text: Str) -> List<Text> {
+  text.lower_ascii()
+    .replace("'s", "")
+    .replace(",", "")
+    .replace(".", "")
+    .words()
+    .map(word => "{word}")
+}
+
+fn keepsakes_in(text: Str) -> List<Keepsake> {
+  words_of(text).filter_map(word => Keepsake.from_name(word))
+}
+
+// Reads a line such as "Friday evening  Ann gave Bo the flute."
+fn read_event(line: Str) -> Event {
+  [day, hour, name, done, ..] = words_of(line) else panic("not an event")
+  who = if name == "ann" { "forward" } else { "backward" }
+  verb = match done {
+    "found" => "find"
+    "mended" => "mend"
+    "used" => "use"
+    "gave" => "give"
+    "received" => "receive"
+    else => panic("not a deed")
+  }
+
+  samples.event("{day} {hour} {who}: {verb} {keepsakes_in(line)[0].name}")
+}
+
+fn expect_point_of_view(story: Str, events: [Event], who: Traveler) {
+  own = events.filter(event => event.who == who)
+  if own.is_empty() {
+    expect story.contains("{name_of(who)} has recorded nothing.")
+    return
+  }
+
+  lived = if who is :forward { own } else { own.sorted_by(event => -(event.time / 3)) }
+  var days = lived.map(event => Day.all[event.time / 3])
+  days.dedup()
+
+  told = section(story, "The week as {name_of(who)} lived it")
+  expect words_of(told).filter_map(word => Day.from_name(word)) == days
+  expect told.count(".") == lived.size
+  expect keepsakes_in(told)
+    == lived.filter_map(event => if event.deed is :handle(_, thing) { thing } else { none })
+}
+
+// A handover is told once, by its giver, unless only the receiver recorded it.
+fn expect_keepsake_histories(story: Str, events: [Event]) {
+  told = section(story, "The keepsakes")
+  expected = Keepsake.all.flat_map(thing => events.filter(event => {
+    gift = Event { time: event.time, who: event.who.partner(), deed: :handle(:give, thing) }
+    event.deed is :handle(verb, handled)
+      and handled == thing
+      and not (verb is :receive and events.has(gift))
+  }))
+
+  expect told.lines().filter(line => line.starts_with("  ")).map(line => read_event(line))
+    == expected
+}
+
+fn expect_fates_and_score(story: Str, events: [Event], dealt: calendar.Pair<List<Wish>>) {
+  var score = 0
+  for who in Traveler.all {
+    for thing in Keepsake.all {
+      shape = if model.comes_true(events, who, :keep(thing)) { "mended" } else { "broken" }
+      expect story.contains("The {thing.name} ended the week with {name_of(who)}, {shape}:")
+        == model.has(events, who, thing, 21)
+    }
+
+    for wish in dealt.of(who) {
+      is_granted = model.comes_true(events, who, wish)
+      if is_granted { score += 1 }
+      words = wording.wish(wish, name_of(who.partner()))
+      expect story.contains("[{if is_granted { "x" } else { " " }}] {name_of(who)} wished {words}.")
+    }
+  }
+
+  expect story.contains("\n{score} of 6 wishes came true.")
+}
+
+test "however a game ends, its story reads back as what was recorded" {
+  set_time_limit(120s)
+  var paradoxes = 0
+  for seed in 0..90 {
+    dealt = wishes.deal(u64(seed)).wishes
+    plan = wishes.deal(u64(seed / 2)).solution
+    var rng = random.new(seed), room = samples.seated(dealt)
+    while room.game.ending() is none {
+      is_careful = seed % 3 == 0
+      move = if is_careful {
+        samples.next_move(room.game, plan)
+      } else {
+        samples.wayward_move(edit rng, room, plan)
+      }
+
+      room.play(move.who, move.deed) catch _ {}
+    }
+
+    (story, events) = (told_to(room, Traveler.all[seed % 2]), room.game.week.events())
+    for who in Traveler.all { expect_point_of_view(story, events, who) }
+    expect_keepsake_histories(story, events)
+    if room.game.ending() is some(:paradox(event)) {
+      paradoxes += 1
+      named = section(story, "PARADOX")
+      expect read_event(named.lines()[1].trim_prefix("  On ")) == event
+    } else {
+      expect_fates_and_score(story, events, dealt)
+    }
+  }
+
+  expect 30 <= paradoxes <= 60
+}

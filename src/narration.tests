@@ -4,7 +4,7 @@ import ./keepsakes { Deed, Keepsake, all_deeds }
 import ./model
 import ./refusal { Refusal }
 import ./rooms { Room }
-import ./samples { deed, flute_story, room_after, view_of }
+import ./samples { deed, flute_story, room_after, seated, view_of, wayward_move }
 import ./wishes
 
 // Plays a deed, and returns the lines that each player is shown.
@@ -218,26 +218,9 @@ fn after_any_safe_move(
 
 // ## Whole games
 
-// Mostly follows the plan, but sometimes does anything at all.
-fn wayward_move(edit rng: random.Rng, room: Room, plan: history.History) -> Event {
-  planned = samples.next_move(room.game, plan)
-  if rng.chance(0.8) {
-    planned
-  } else {
-    Event { ..planned, deed: all_deeds[rng.below(all_deeds.size)] }
-  }
-}
-
 fn refusal_of(edit room: Room, move: Event) -> Refusal? {
   room.play(move.who, move.deed) catch refusal { return refusal }
   none
-}
-
-fn seated(take dealt: Pair<List<wishes.Wish>>) -> Room {
-  var room = Room(dealt)
-  room.sit(:forward, "Ann", "a")
-  room.sit(:backward, "Bo", "b")
-  room
 }
 
 test "however a game is played, it ends as the model says, and keeps the partner's wishes secret" (

@@ -1,11 +1,12 @@
 // Helpers for writing out weeks in tests.
 import random
-import ./calendar { Day, Hour, Traveler }
+import ./calendar { Day, Hour, Pair, Traveler }
 import ./game { Game }
 import ./history { Event, History }
-import ./keepsakes { Deed, Keepsake, Verb }
+import ./keepsakes { Deed, Keepsake, Verb, all_deeds }
 import ./paradox
 import ./rooms { Room, View }
+import ./wishes { Wish }
 
 // Reads a deed such as "find flute" or "wait".
 pub fn deed(text: Str) -> Deed {
@@ -96,15 +97,20 @@ pub fn scribble(seed: Int, among: [Keepsake]) -> History {
   week
 }
 
-// Ann goes forward and Bo goes backward. The flute's story grants each of them one wish.
+// Ann goes forward and Bo goes backward.
+pub fn seated(take dealt: Pair<List<Wish>>) -> Room {
+  var room = Room(dealt)
+  room.sit(:forward, "Ann", "ann's key")
+  room.sit(:backward, "Bo", "bo's key")
+  room
+}
+
+// The flute's story grants each of them one wish.
 pub fn room_after(turns: Int, events: [Str]) -> Room {
-  var room = Room(calendar.Pair {
+  var room = seated(Pair {
     forward: [:use(:locket, :wednesday), :give(:flute, :friday), :keep(:camera)],
     backward: [:use(:flute, :sunday), :give(:spyglass, :saturday), :keep(:fiddle)],
   })
-
-  room.sit(:forward, "Ann", "ann's key")
-  room.sit(:backward, "Bo", "bo's key")
 
   plan = history_of(events)
   while room.game.turns_finished() < turns {
@@ -113,6 +119,16 @@ pub fn room_after(turns: Int, events: [Str]) -> Room {
   }
 
   room
+}
+
+// Mostly follows the plan, but sometimes does anything at all.
+pub fn wayward_move(edit rng: random.Rng, room: Room, plan: History) -> Event {
+  planned = next_move(room.game, plan)
+  if rng.chance(0.8) {
+    planned
+  } else {
+    Event { ..planned, deed: all_deeds[rng.below(all_deeds.size)] }
+  }
 }
 
 pub fn view_of(room: Room, who: Traveler) -> View { room.view(who) else panic("a seat is empty") }
