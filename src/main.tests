@@ -160,6 +160,24 @@ test "Thursday shows where a gift is as it opens, on look, and after a restart" 
   })
 }
 
+test "each topic shows its own page, and none shows a deed that the partner has just recorded" {
+  with_server(() => {
+    _ = start_game()
+    pages = [
+      ("look", "=== Turn 1 of 7: Monday ==="),
+      ("wishes", "Your wishes, which Bo can't see:"),
+      ("keepsakes", "mended by"),
+      ("diary", "You haven't reached a day that Bo lived first."),
+      ("week", "Ann has recorded nothing."),
+    ]
+    before = pages.map(((topic, _)) => send("ann", topic))
+    for at, (_, words) in pages { expect before[at].contains(words) }
+
+    expect send("bo", "find flute").starts_with("You found the flute")
+    expect pages.map(((topic, _)) => send("ann", topic)) == before
+  })
+}
+
 test "nothing can be played or shown without a seat and a partner" {
   with_server(() => {
     for line in ["wait", "look"] {

@@ -45,6 +45,23 @@ test "on Thursday a handover is asked for by name" {
     == ["Now you must give: Bo asks for the flute.", "> Thursday morning. What do you do?"]
 }
 
+test "on the other days a handover that's owed is only hinted at" {
+  (who, day, turns) = each(
+    (Traveler.forward, "monday", 6),
+    (Traveler.forward, "tuesday", 5),
+    (Traveler.forward, "wednesday", 4),
+    (Traveler.backward, "friday", 4),
+    (Traveler.backward, "saturday", 5),
+    (Traveler.backward, "sunday", 6),
+  )
+  var room = room_after(turns, [
+    "{day} morning {who.name}: find flute",
+    "{day} afternoon {who.name}: give flute",
+  ])
+  expect play(edit room, who.partner(), "wait").of(who.partner())[1]
+    == `Now you must receive: "I held out something marked with a moon, and you took it."`
+}
+
 test "a deja vu only hints at the partner's event" {
   var room = room_after(4, flute_story)
   shown = play(edit room, :forward, "wait")
