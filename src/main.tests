@@ -109,6 +109,18 @@ test "games that are played at once leave each other alone, and a key opens no o
   })
 }
 
+test "each game is dealt its own wishes" {
+  with_server(() => {
+    deals = List.filled_by(10, count => {
+      code = argument_of("join", send("ann {count}", "new Ann"))
+      _ = send("bo {count}", "join {code} Bo")
+      send("bo {count}", "wishes")
+    })
+
+    expect Set.of(deals).size >= 5
+  })
+}
+
 test "two players live a whole week, and both are told its story" {
   with_server(() => {
     _ = start_game()
