@@ -75,7 +75,7 @@ The proofs take the store's tables and SHA-256 on trust. Most are about calls th
 - Who mends which keepsake, the order of turns, and which reason a refusal gives.
 - All the text: hints, which diary pages are open, the paradox's name, and the final story with its score.
 - The server: reading commands, that the key it hands out leads back to its game, players who act at once, limits, the slowing of wrong invitation codes, removing old games, and that a move which was reported survives a crash or a power failure.
-- That the search stays within a connection's time and memory. The built server is given the longest one known, of 84,000 worlds.
+- That the search stays within a connection's time and memory. The built server is given the longest one known, of 84,000 worlds. A search of every deed in every hour, which no game can exceed, tries 235,329, and is run under a connection's memory limit.
 
 Paradoxes, the search and the scoring of wishes are also compared with the slow model, on all six keepsakes, in case a claim shares a mistake with the code.
 

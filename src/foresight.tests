@@ -1,7 +1,9 @@
 import random
+import tasks
 import ./paradox
 import ./model
 import ./samples { flute_story, history_of, scribble }
+import ./talk
 import ./wishes
 
 expect can_be_finished(History())
@@ -58,4 +60,20 @@ test "the search agrees with the model when all six keepsakes are in play" {
   }
 
   expect finishable >= 40 and crowded >= 20
+}
+
+// No week has more options than this, and the dead end in the last hour makes it try them all.
+fn worlds_in_widest_search() -> Int {
+  var options = List.filled(hours_per_week, Pair { forward: all_deeds, backward: all_deeds })
+  options[hours_per_week - 1].forward = []
+
+  var search = Search { options }
+  expect not search.can_finish_from(0, World())
+  search.tried.size
+}
+
+test "even a search of every deed in every hour fits in a connection's memory" {
+  set_time_limit(120s)
+  limits = tasks.Limits { cpu: :total(100s), memory: talk.options.limits.memory }
+  expect tasks.isolated(limits: limits, () => worlds_in_widest_search()) == 235_329
 }
