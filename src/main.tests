@@ -75,6 +75,15 @@ test "a key brings a player back to their own seat" {
   })
 }
 
+test "a player who was away when the last warning was spent is told on coming back" {
+  with_server(() => {
+    (_, key) = start_game()
+    _ = send("bo", "find flute\nquit")
+    for _ in 0..3 { expect send("ann", "find flute").starts_with("Deja vu!") }
+    expect send("bo again", "resume {key}").contains("The two of you have no warnings left.")
+  })
+}
+
 test "a wrong code or key closes the connection, and an invitation isn't a key" {
   with_server(() => {
     (key, _) = start_game()
