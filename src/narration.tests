@@ -268,3 +268,29 @@ test "however a game is played, it ends as the model says, and keeps the partner
   named: Int? = if room.game.ending() is some(:paradox(event)) { event.time } else { none }
   expect named == dead_ends.min()
 }
+
+// The number of warnings that a player believes are left, after reading all this.
+fn warnings_believed(told: Str) -> Int {
+  line = told.lines().last_where(line => line.contains("warning")) else return 3
+  line.words().filter_map(word => word.to_int()).first() else 0
+}
+
+test "a player who comes back knows what they'd have known by staying" (
+  seed: u64,
+  reader: Traveler,
+) {
+  set_time_limit(120s)
+  deal = wishes.deal(seed)
+  var rng = random.new(seed), room = seated(deal.wishes)
+  var by_staying = opening(view_of(room, reader))
+  while room.game.ending() is none {
+    before = view_of(room, reader)
+    on_return = opening(before)
+    expect on_return.lines().last() == by_staying.lines().last()
+    expect warnings_believed(by_staying) == 3 - room.game.deja_vus.size
+    expect warnings_believed(on_return) == warnings_believed(by_staying)
+
+    _ = refusal_of(edit room, wayward_move(edit rng, room, deal.solution))
+    by_staying.add(news(before, view_of(room, reader)))
+  }
+}
