@@ -23,7 +23,7 @@
 - A partner who has finished Thursday, and is waiting for the other, is shown nobody's hands.
 - On the other six days, "You have" goes by the player's own deeds alone. So does the list of what they still have to do, on every day, so Thursday's may ask them to find or receive a keepsake that they're shown to have.
 - A deed that can't itself be done is refused at no cost. But in an hour when a handover is owed, any other deed counts as breaking it, apart from mending what only the partner can mend.
-- The three deja vus are shared. One is also spent on a deed that would leave too few free hours for all that's recorded.
+- The three deja vus are shared. Once any is spent, a player who comes back is told how many are left. One is also spent on a deed that would leave too few free hours for all that's recorded.
 - If several events can't happen, the paradox names the earliest in the calendar, and within an hour the one that was written first.
 - Each player has one wish of each kind: to use a keepsake on a day, to give one mended on a day, and to end the week with one mended. Granting all six can take luck, since they're private.
 - A deed isn't recorded if the game moved to another hour before the player was shown it.

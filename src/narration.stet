@@ -11,11 +11,18 @@ import ./wording { paragraph }
 // All that a player needs when they arrive, or come back.
 pub fn opening(view: View) -> Text {
   if view.ending is not none { return scene(view) }
+
+  warnings: Text = if view.game.deja_vus.is_empty() {
+    ""
+  } else {
+    "\n{warnings_left(view.game.deja_vus_left())}"
+  }
+
   "\nYour week starts on {view.who.first_day}, "
     + "and {view.partner_name()}'s on {view.who.partner().first_day}.\n"
     + "Each hour, you find, mend, use, give or receive a keepsake, or wait.\n"
     + "If this is your first game, type rules.\n\n"
-    + "{reminders.keepsake_table(view)}\n{reminders.own_wishes(view)}{scene(view)}"
+    + "{reminders.keepsake_table(view)}\n{reminders.own_wishes(view)}{warnings}{scene(view)}"
 }
 
 pub fn scene(view: View) -> Text {
@@ -98,6 +105,10 @@ fn danger(view: View, endangered: Event?) -> Text {
 }
 
 fn chances(left: Int) -> Text {
-  if left == 0 { return "That was the last warning for you both.\n" }
+  if left == 0 { "That was the last warning for you both.\n" } else { warnings_left(left) }
+}
+
+fn warnings_left(left: Int) -> Text {
+  if left == 0 { return "The two of you have no warnings left.\n" }
   "The two of you have {left.with_noun("warning", "warnings")} left.\n"
 }
