@@ -63,6 +63,10 @@ test "on Thursday each sees what the other has and needs" {
   ]
 }
 
+test "wishes aren't called secret once the final story has told them" {
+  expect own_wishes(view_of(room_after(7, []), :forward)).starts_with("Your wishes:\n")
+}
+
 test "a player is reminded of a wish on its day" {
   view = view_of(room_after(0, []), :backward)
   expect wishes_due(view, :sunday) == "Today's the day: you wish to use the flute on Sunday.\n"
