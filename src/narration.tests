@@ -294,3 +294,21 @@ test "a player who comes back knows what they'd have known by staying" (
     by_staying.add(news(before, view_of(room, reader)))
   }
 }
+
+test "wishes are called secret exactly while the partner's screen leaves them out" (
+  seed: u64,
+  reader: Traveler,
+) {
+  set_time_limit(120s)
+  deal = wishes.deal(seed)
+  var rng = random.new(seed), room = seated(deal.wishes)
+  loop {
+    view = view_of(room, reader)
+    told = opening(view) + reminders.own_wishes(view)
+    is_out = look(room, reader.partner()).contains("{view.names.of(reader)} wished to")
+    expect told.contains("can't see") == not is_out
+    if view.ending is not none { return }
+
+    _ = refusal_of(edit room, wayward_move(edit rng, room, deal.solution))
+  }
+}
