@@ -10,7 +10,8 @@ import ./wording { paragraph }
 
 pub fn own_wishes(view: View) -> Text {
   lines = view.wishes.map(wish => "  {wording.wish(wish, view.partner_name())}\n")
-  "Your wishes, which {view.partner_name()} can't see:\n{lines.join("")}"
+  secrecy: Text = if view.ending is none { ", which {view.partner_name()} can't see" } else { "" }
+  "Your wishes{secrecy}:\n{lines.join("")}"
 }
 
 pub fn wishes_due(view: View, today: Day) -> Text {
