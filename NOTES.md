@@ -26,9 +26,9 @@
 - The three deja vus are shared. Once any is spent, a player who comes back is told how many are left. One is also spent on a deed that would leave too few free hours for all that's recorded.
 - If several events can't happen, the paradox names the earliest in the calendar, and within an hour the one that was written first.
 - Each player has one wish of each kind: to use a keepsake on a day, to give one mended on a day, and to end the week with one mended. Granting all six can take luck, since they're private.
-- A deed isn't recorded if the game moved to another hour before the player was shown it.
+- A deed is for the hour of the last prompt that the server wrote before reading it, and isn't recorded if the game has moved on from there. So lines that are sent ahead are played in the hours that follow.
 - A name is one word of up to 20 letters. Capitals don't matter in anything else, and "the" may come before a keepsake.
-- A mistyped line leaves the connection open. It's closed after a wrong code or key, a line of over 256 bytes, or silence for ten minutes (two hours with a seat).
+- A mistyped line leaves the connection open. It's closed after a wrong code or key, a line of over 256 bytes or that takes five minutes to arrive, or silence for ten minutes (two hours with a seat).
 - After 30 wrong codes, a public address gets one try at joining every two seconds. Keys aren't slowed.
 - A seat may have several connections. A lost key can't be replaced.
-- A game is removed 30 days after its last move. The server holds 100,000 games, and one address may start 200 a day.
+- A game is removed 30 days after its last move. The server holds 100,000 games, and one address may start 200 a day, counted afresh at a restart.

@@ -229,6 +229,14 @@ test "when two connections to one seat answer the same hour, one deed is recorde
   })
 }
 
+test "lines that are sent ahead are played in the hours that follow, even on a new day" {
+  with_server(() => {
+    _ = start_game()
+    _ = send("bo", "wait\nwait\nwait")
+    expect send("ann", "wait\nwait\nwait\nwait").ends_with("> Tuesday afternoon. What do you do?\n")
+  })
+}
+
 test "whatever fails, a deed that a player was told of stays recorded" {
   with_server(() => {
     (key, _) = start_game()
@@ -306,6 +314,17 @@ test "silence closes a connection after ten minutes, or two hours with a seat" {
     is_seated = each(false, true)
     _ = send("ann", if is_seated { "new Ann" } else { "help" })
     wait(if is_seated { 119m } else { 9m }, jumps: 10)
+    expect receive("ann") == ""
+    wait(2m, jumps: 10)
+    expect receive("ann") == "You've been quiet for a while. Goodbye for now.\n"
+  })
+}
+
+test "a line that's begun has five minutes to end, even with a seat" {
+  with_server(() => {
+    _ = send("ann", "new Ann")
+    _ = write_bytes("ann", "loo", 1s)
+    wait(4m, jumps: 10)
     expect receive("ann") == ""
     wait(2m, jumps: 10)
     expect receive("ann") == "You've been quiet for a while. Goodbye for now.\n"

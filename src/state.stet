@@ -123,7 +123,7 @@ pub fn State.unlock(self, key: Str) -> (Room, Traveler) {
 }
 
 // `offered` is the hour that the player was last asked about. A deed can't be taken back, so it
-// mustn't land in an hour that they haven't seen.
+// mustn't land in an hour that they haven't been asked about.
 pub fn State.play(edit self, key: Str, offered: Time?, deed: Deed, now: Moment) {
   claim if fails { identical(self, old self) }
 
