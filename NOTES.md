@@ -2,6 +2,10 @@
 
 ## Open questions about the spec
 - **On Thursday, does a partner's `receive` count as my `give` before its hour is over?** Taken as no: half a handover counts as the whole only once it's in the past. So if Ann asks for a locket that nobody has touched, Bo is told to give it, but not that he has it. And Ann isn't "looking for" what Bo has received on Friday.
+- **Should a line that's sent ahead be played on a new day?** Taken as yes, so that moves can be pasted or piped. But a deed that's sent twice in the evening may then be recorded for the next morning, before its diary page is read. The alternative is to refuse deeds that arrive before a day's screen has gone out.
+- **Can a lost key be replaced?** Taken as no. So if a connection drops between `join` and its reply, the seat is filled for good, and the partner waits for nobody until they start another game. The alternative is to let the invitation work again until that seat has moved, which would let anyone who overheard it take the seat and read its wishes.
+- **Which names are allowed?** Taken as Unicode's letters alone. That refuses O'Neil, and any name with a combining mark, as many in Hindi and Thai have. It allows an invisible letter, and two partners with one name, whose story can't then say which of them did what. The alternative is to allow marks, and to refuse the other two.
+- **Will the server be open to strangers?** Taken as yes, but not to a determined attacker. Seventeen addresses that each start 200 games a day can keep it full, since a game that nobody joins also lasts 30 days. One address that floods 2,000 connections, or repeats the longest search in many games, delays everyone's moves by some tenths of a second. The alternative is to remove unjoined games sooner, and to cap an address's connections, which would also cap a school's.
 
 ## Rules that must always hold
 1. What I've recorded is never changed by a later turn, mine or my partner's.

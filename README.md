@@ -73,8 +73,8 @@ The proofs take the store's tables and SHA-256 on trust. Most are about calls th
 - That a connection uses its own key, and is sent its own view. For secret wishes, twin games are played over the server's connections, and all that one player is sent is compared byte for byte: screens, news, refusals and every topic.
 - That Thursday's screens show exactly what the rules above say, including what a partner is looking for. They're compared with a slow model.
 - Who mends which keepsake, the order of turns, and which reason a refusal gives.
-- All the text: hints, which diary pages are open, the paradox's name, and the final story with its score.
-- The server: reading commands, that the key it hands out leads back to its game, players who act at once, limits, the slowing of wrong invitation codes, removing old games, and that a move which was reported survives a crash or a power failure.
+- All the text: hints, which diary pages are open, the paradox's name, and the final story with its score. The stories of drawn games are read back, and compared with their records.
+- The server: reading commands, that the key it hands out is random and leads back to its game, players who act at once, limits, the slowing of wrong invitation codes, removing old games, and that a move which was reported survives a crash or a power failure.
 - That the search stays within a connection's time and memory. The built server is given the longest one known, of 84,000 worlds. A search of every deed in every hour, which no game can exceed, tries 235,329, and is run under a connection's memory limit.
 
 Paradoxes, the search and the scoring of wishes are also compared with the slow model, on all six keepsakes, in case a claim shares a mistake with the code.
