@@ -1,11 +1,7 @@
 # Notes
 
 ## Open questions about the spec
-- **On Thursday, does a partner's `receive` count as my `give` before its hour is over?** Taken as no: half a handover counts as the whole only once it's in the past. So if Ann asks for a locket that nobody has touched, Bo is told to give it, but not that he has it. And Ann isn't "looking for" what Bo has received on Friday.
-- **Should a line that's sent ahead be played on a new day?** Taken as yes, so that moves can be pasted or piped. But a deed that's sent twice in the evening may then be recorded for the next morning, before its diary page is read. The alternative is to refuse deeds that arrive before a day's screen has gone out.
-- **Can a lost key be replaced?** Taken as no. So if a connection drops between `join` and its reply, the seat is filled for good, and the partner waits for nobody until they start another game. The alternative is to let the invitation work again until that seat has moved, which would let anyone who overheard it take the seat and read its wishes.
 - **Which names are allowed?** Taken as Unicode's letters alone. That refuses O'Neil, and any name with a combining mark, as many in Hindi and Thai have. It allows an invisible letter, and two partners with one name, whose story can't then say which of them did what. The alternative is to allow marks, and to refuse the other two.
-- **Will the server be open to strangers?** Taken as yes, but not to a determined attacker. Seventeen addresses that each start 200 games a day can keep it full, since a game that nobody joins also lasts 30 days. One address that floods 2,000 connections, or repeats the longest search in many games, delays everyone's moves by some tenths of a second. The alternative is to remove unjoined games sooner, and to cap an address's connections, which would also cap a school's.
 
 ## Rules that must always hold
 1. What I've recorded is never changed by a later turn, mine or my partner's.
@@ -24,15 +20,17 @@
 - Two events that can't both happen are no paradox until one of them can't.
 - Neither partner starts a day until both have finished the one before. There's no time limit on a move.
 - On Thursday the Sunday partner moves first in the morning and the evening, and the Monday partner in the afternoon. Only whoever writes an hour first can start a handover in it.
+- On Thursday, half a handover counts as the whole only once its hour is past. So if Ann asks for a locket that nobody has touched, Bo is told to give it, but not that he has it.
 - A partner who has finished Thursday, and is waiting for the other, is shown nobody's hands.
 - On the other six days, "You have" goes by the player's own deeds alone. So does the list of what they still have to do, on every day, so Thursday's may ask them to find or receive a keepsake that they're shown to have.
 - A deed that can't itself be done is refused at no cost. But in an hour when a handover is owed, any other deed counts as breaking it, apart from mending what only the partner can mend.
 - The three deja vus are shared. Once any is spent, a player who comes back is told how many are left. One is also spent on a deed that would leave too few free hours for all that's recorded.
 - If several events can't happen, the paradox names the earliest in the calendar, and within an hour the one that was written first.
 - Each player has one wish of each kind: to use a keepsake on a day, to give one mended on a day, and to end the week with one mended. Granting all six can take luck, since they're private.
-- A deed is for the hour of the last prompt that the server wrote before reading it, and isn't recorded if the game has moved on from there. So lines that are sent ahead are played in the hours that follow.
+- A deed is for the hour of the last prompt that the server wrote before reading it, and isn't recorded if the game has moved on from there. So a line that's sent ahead is played in the hour that follows, even on a new day.
 - A name is one word of up to 20 letters. Capitals don't matter in anything else, and "the" may come before a keepsake.
 - A mistyped line leaves the connection open. It's closed after a wrong code or key, a line of over 256 bytes or that takes five minutes to arrive, or silence for ten minutes (two hours with a seat).
 - After 30 wrong codes, a public address gets one try at joining every two seconds. Keys aren't slowed.
-- A seat may have several connections. A lost key can't be replaced.
+- A seat may have several connections. A lost key can't be replaced, even if the connection dropped before the reply to `join` arrived.
 - A game is removed 30 days after its last move. The server holds 100,000 games, and one address may start 200 a day, counted afresh at a restart.
+- The server is for strangers, but isn't meant to withstand a determined attacker.

@@ -9,6 +9,8 @@ A cooperative game for two who live the same week in opposite directions, and mu
 
 Games are saved in `data`, or the folder that `--data` names. The connection isn't encrypted.
 
+The server is for strangers, but isn't meant to withstand a determined attacker. It holds 100,000 games, each for 30 days, so seventeen addresses that each start their 200 games a day can keep it full. One address that floods it with connections can delay everyone's moves.
+
 Each player connects, as with `nc 127.0.0.1 7000`. One types `new Ann` (or `new Ann sunday`, to go backward) and is given a code. The other types `join CODE Bo`. Each is given a `resume` line that brings them back after a disconnection or a restart. `help` lists the commands, and `rules` explains the game.
 
 ## The game
