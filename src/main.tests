@@ -2,8 +2,10 @@
 import fake_net
 import tasks
 import server/scenarios {
-  checkpoint, move_clock, power_loss, send_sigterm, set_disk_fault, start, wait, write_bytes,
+  checkpoint, kill, move_clock, power_loss, send_sigterm, set_disk_fault, start, wait, write_bytes,
+  write_file,
 }
+import ./calendar { Pair, Traveler }
 import ./game { Game }
 import ./samples
 
@@ -338,5 +340,75 @@ test "a shutdown doesn't wait for an idle player" {
     send_sigterm()
     expect since.exit_codes() == [0]
     expect checkpoint().at - since.at < 1000
+  })
+}
+
+// ## Games that were saved when a name could be any letters
+
+// The server of commit a38a3da saved this data folder, and gave out the keys below. In its two full
+// games, Monday's partner has found the flute and Sunday's the locket.
+const old_store = embed "../test/old_store/"
+
+data OldSeat { name: Str, key: Str }
+
+const old_games: [Pair<OldSeat>] = [
+  Pair {
+    forward: OldSeat { name: "Sam", key: "c78af54cd8-e0176386c424a6aad03674eadcd752de" },
+    backward: OldSeat { name: "Sam", key: "c78af54cd8-b59f0edf109f2353af6f4503ffa56313" },
+  },
+  Pair {
+    forward: OldSeat { name: "\u{3164}", key: "9be27b01f7-3deb260bf47421250444352afd1e9935" },
+    backward: OldSeat { name: "Bo", key: "9be27b01f7-3798d6c3c5f740cd1c373a845e80f533" },
+  },
+]
+
+// Nobody has joined these players.
+const old_sam = OldSeat { name: "Sam", key: "73c9f01263-9c1c636d13a34fc143162882b71a0035" }
+const old_unseen = OldSeat { name: "\u{3164}", key: "e84e459d72-aa5ba92640f8ca69107e12849fd460ff" }
+
+fn with_old_store(scenario: fn()) {
+  with_server(() => {
+    kill()
+    for (name, contents) in old_store { write_file("data/{name}", contents) }
+    start([])
+    scenario()
+  })
+}
+
+test "an old game keeps its names and its record, and can be played to the end" {
+  seats = old_games[each(0..2)]
+  with_old_store(() => {
+    var mirror = Game()
+    for (who, thing) in [(Traveler.forward, "flute"), (Traveler.backward, "locket")] {
+      (own, partners) = (seats.of(who), seats.of(who.partner()))
+      expect send(who.name, "resume {own.key}").contains("and {partners.name}'s on ")
+      expect send(who.name, "week")
+        .contains("as {own.name} lived it ===\n{who.first_day}     I found the {thing} ")
+      samples.live(edit mirror, who, "find {thing}")
+    }
+
+    while mirror.ending() is none {
+      who = samples.next_move(mirror, mirror.week).who
+      mirror.play(who, :wait)
+      _ = send(who.name, "wait")
+    }
+
+    power_loss()
+    start([])
+    for who in Traveler.all {
+      story = send("{who.name} again", "resume {seats.of(who).key}")
+      expect story.contains("=== ONE HISTORY ===")
+      expect story.contains("{seats.forward.name} found the flute.")
+      expect story.contains("{seats.backward.name} found the locket.")
+    }
+  })
+}
+
+test "an old invitation is still good" {
+  waiting = each(old_sam, old_unseen)
+  with_old_store(() => {
+    code = argument_of("join", send("ann", "resume {waiting.key}"))
+    expect send("bo", "join {code} Bo").contains("and {waiting.name}'s on Monday.")
+    expect receive("ann").ends_with("> Monday morning. What do you do?\n")
   })
 }

@@ -1,0 +1,2 @@
+
+3183595660 4393 14 2 1828
