@@ -90,7 +90,7 @@ Paradoxes, the search and the scoring of wishes are also compared with the slow 
 | game, wishes, refusal | Turns, deja vu, endings, the deal, and reasons to refuse a line |
 | meeting | Who has and needs what on Thursday |
 | wording, reminders, narration, chronicle, manual | What players read |
-| rooms, state | Seats and keys, and the store |
+| names, rooms, state | What a player may be called, seats and keys, and the store |
 | secrecy, proofs/foresight | Proofs that wishes stay secret, and that the search is right |
 | commands, lobby, talk, main | The connection and the server |
 | model.tests, samples.tests | The slow model, and helpers for tests |

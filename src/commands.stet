@@ -1,8 +1,8 @@
 // Reads a line that a player typed.
 import ./calendar { Traveler }
 import ./keepsakes { Deed, Keepsake, Verb }
+import ./names { Name }
 import ./refusal { Refusal }
-import ./rooms { Name }
 
 pub type Command = enter(Entrance) | play(Deed) | show(Topic) | help | rules | quit
 

@@ -1,22 +1,17 @@
 // A room is where one game is played. Each of its two seats is opened by a secret key.
 import codec
 import sha256
-import unicode
 import server/store
 import ./calendar { Pair, Traveler }
 import ./game { Ending, Game }
 import ./history { History }
 import ./keepsakes { Deed }
+import ./names { Name }
 import ./refusal { Refusal }
 import ./wishes { Wish }
 
-const max_name_letters = 20
-
-// A name is printed on the partner's terminal, so it has nothing but letters.
-pub type Name = Text
-  where 1 <= it.char_count() <= max_name_letters and it.char_list().all(c => unicode.is_letter(c))
-
-data Seat { name: Name, key_hash: [u8; 32] }
+// A new player needs a Name, but a saved one keeps theirs even if it would now be refused.
+data Seat { name: Text, key_hash: [u8; 32] }
 
 pub type Room {
   seats: Pair<Seat?> = Pair { forward: none, backward: none },
@@ -97,7 +92,7 @@ pub fn Room.play(edit self, who: Traveler, deed: Deed) {
 // What one player's screen is made from.
 pub data View {
   who: Traveler,
-  names: Pair<Name>,
+  names: Pair<Text>,
   game: Game,
   ending: Ending?,  // worked out once, since it takes a search
   wishes: List<Wish>,

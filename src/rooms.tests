@@ -20,13 +20,6 @@ test "a code has 40 random bits, and a key has 128 more" {
   expect look_random(List.filled_by(500, _ => "{new_key("code").trim_prefix("code-")}"), 32)
 }
 
-test "no name can steer a terminal, or pass for more than one word" {
-  for number in 0..0x11_0000 {
-    c = Char.of(u32(number)) else continue
-    if c.is_unsafe_to_print() or c.is_space() { expect Name.of("A{c}") is none }
-  }
-}
-
 test "the week doesn't begin until both seats are taken" {
   var room = Room(Pair { forward: [], backward: [] })
   room.sit(:backward, "Bo", "key")

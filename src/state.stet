@@ -5,8 +5,9 @@ import server/saved_state
 import server/store
 import ./calendar { Time, Traveler }
 import ./keepsakes { Deed }
+import ./names { Name }
 import ./refusal { Refusal }
-import ./rooms { Name, Room, View }
+import ./rooms { Room, View }
 import ./wishes
 
 const max_rooms = 100_000
