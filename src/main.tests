@@ -7,6 +7,7 @@ import server/scenarios {
 }
 import ./calendar { Pair, Traveler }
 import ./game { Game }
+import ./refusal { Refusal }
 import ./samples
 
 with scenarios
@@ -340,6 +341,20 @@ test "a shutdown doesn't wait for an idle player" {
     send_sigterm()
     expect since.exit_codes() == [0]
     expect checkpoint().at - since.at < 1000
+  })
+}
+
+// ## Names
+
+const bad_name = "{Refusal.bad_name.message}\n"
+
+test "a name with an invisible character is refused" {
+  with_server(() => {
+    _ = receive("ann")
+    expect send("ann", "new \u{3164}") == bad_name
+    for unseen in "\u{3164}\u{34f}\u{fe0f}\u{200b}\u{202e}".chars {
+      expect send("ann", "new Ann{unseen}") == bad_name
+    }
   })
 }
 
