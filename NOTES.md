@@ -1,7 +1,7 @@
 # Notes
 
 ## Open questions about the spec
-- **Which names are allowed?** Taken as Unicode's letters alone. That refuses O'Neil, and any name with a combining mark, as many in Hindi and Thai have. It allows an invisible letter, and two partners with one name, whose story can't then say which of them did what. The alternative is to allow marks, and to refuse the other two.
+- **Which names are allowed?** Taken as Unicode's letters alone. That refuses O'Neil, and any name with a combining mark, as many in Hindi and Thai have. It allows two partners with one name, whose story can't then say which of them did what. The alternative is to allow marks, and to refuse a partner's name.
 
 ## Rules that must always hold
 1. What I've recorded is never changed by a later turn, mine or my partner's.
@@ -13,6 +13,8 @@
 7. We're never stuck: until the game is over, one of us can move.
 8. No screen shows a keepsake in both partners' hands.
 9. If Thursday shows a keepsake in someone's hands, and we finish without a paradox, it was in their hands at that moment of our history.
+10. No name that's accepted is invisible, or can control my terminal.
+11. A refused name changes nothing. A saved game keeps its names, even those that would now be refused, and can be resumed and finished.
 
 ## Other rules that a player would notice
 - Keepsakes follow the calendar, and both partners live each day from morning to evening. So the Sunday partner may use a thing first, and arrange to have had it afterward.
@@ -28,7 +30,9 @@
 - If several events can't happen, the paradox names the earliest in the calendar, and within an hour the one that was written first.
 - Each player has one wish of each kind: to use a keepsake on a day, to give one mended on a day, and to end the week with one mended. Granting all six can take luck, since they're private.
 - A deed is for the hour of the last prompt that the server wrote before reading it, and isn't recorded if the game has moved on from there. So a line that's sent ahead is played in the hour that follows, even on a new day.
-- A name is one word of up to 20 letters. Capitals don't matter in anything else, and "the" may come before a keepsake.
+- A name is one word of up to 20 letters.
+- A name has nothing that Unicode calls default ignorable. It also needs a letter other than the two blank hieroglyphs, U+13441 and U+13442, which are invisible without being default ignorable.
+- Capitals don't matter in anything but a name, and "the" may come before a keepsake.
 - A mistyped line leaves the connection open. It's closed after a wrong code or key, a line of over 256 bytes or that takes five minutes to arrive, or silence for ten minutes (two hours with a seat).
 - After 30 wrong codes, a public address gets one try at joining every two seconds. Keys aren't slowed.
 - A seat may have several connections. A lost key can't be replaced, even if the connection dropped before the reply to `join` arrived.
