@@ -348,6 +348,26 @@ test "a shutdown doesn't wait for an idle player" {
 
 const bad_name = "{Refusal.bad_name.message}\n"
 
+test "a real name starts or joins a game, and the partner sees it as it was typed" {
+  name = each(
+    "प्रिया",
+    "น้ำ",
+    "李明",
+    "O'Neil",
+    "O’Neil",
+    "Anne-Marie",
+    "Zoe\u{308}",
+    "e\u{308}".repeat(10),
+  )
+  with_server(() => {
+    code = argument_of("join", send("first", "new {name}"))
+    expect send("bo", "join {code} Bo").contains("and {name}'s on Monday.")
+
+    _ = send("second", "join {argument_of("join", send("cy", "new Cy"))} {name}")
+    expect receive("cy").contains("and {name}'s on Sunday.")
+  })
+}
+
 test "a name with an invisible character is refused" {
   with_server(() => {
     _ = receive("ann")
