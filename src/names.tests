@@ -19,3 +19,40 @@ test "nothing that's invisible can be a name, or hide in one" {
     for text in ["{blank}", "{blank}{blank}"] { expect Name.of(text) is none }
   }
 }
+
+// The rule for a name's shape, said another way: apostrophes and hyphens cut it into parts, and
+// each part is a letter and then any letters and marks. Here a is a letter, and U+0308 a mark.
+fn has_shape_of_name(text: Str) -> Bool {
+  parts = text.replace("’", "-").replace("'", "-").split('-').map(part => part.char_list())
+  parts.all(part => part.first() == 'a' and part.all(c => c is 'a' | '\u{308}'))
+}
+
+test "letters, marks, apostrophes and hyphens make a name in just the orders that are allowed" {
+  var texts: List<Text> = [""]
+  for _ in 0..=6 {
+    for text in texts {
+      expect (Name.of(text) is not none) == has_shape_of_name(text)
+    }
+
+    texts = texts.flat_map(text => "a\u{308}'’-2".char_list().map(c => "{text}{c}"))
+  }
+}
+
+test "a name may have the letters and marks of any script, and only three other characters" {
+  set_time_limit(120s)
+  for number in 0..0x11_0000 {
+    c = Char.of(u32(number)) else continue
+    if unicode.is_default_ignorable(c) { continue }
+
+    kind = unicode.category(c).label[0]
+    expect (Name.of("{c}n") is not none) == (kind == 'L')
+    expect (Name.of("A{c}") is not none) == (kind is 'L' | 'M')
+    expect (Name.of("A{c}n") is not none) == (kind is 'L' | 'M' or c is '\'' | '’' | '-')
+  }
+}
+
+test "a name has up to twenty code points, of whatever kind" {
+  twenty = each("a".repeat(20), "𠮷".repeat(20), "e\u{308}".repeat(10), "a{"-a’a".repeat(4)}'an")
+  expect Name.of(twenty) is some(name) and name == twenty
+  expect Name.of("{twenty}e") is none
+}
