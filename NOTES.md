@@ -1,7 +1,7 @@
 # Notes
 
 ## Open questions about the spec
-- **Which names are allowed?** Taken as Unicode's letters alone. That refuses O'Neil, and any name with a combining mark, as many in Hindi and Thai have. It allows two partners with one name, whose story can't then say which of them did what. The alternative is to allow marks, and to refuse a partner's name.
+- **May two partners have one name?** Taken as yes, though their story can't then say which of them did what.
 
 ## Rules that must always hold
 1. What I've recorded is never changed by a later turn, mine or my partner's.
@@ -30,7 +30,7 @@
 - If several events can't happen, the paradox names the earliest in the calendar, and within an hour the one that was written first.
 - Each player has one wish of each kind: to use a keepsake on a day, to give one mended on a day, and to end the week with one mended. Granting all six can take luck, since they're private.
 - A deed is for the hour of the last prompt that the server wrote before reading it, and isn't recorded if the game has moved on from there. So a line that's sent ahead is played in the hour that follows, even on a new day.
-- A name is one word of up to 20 letters.
+- A name begins with a letter. It may have combining marks, each after a letter or another mark, and an apostrophe (' or ’) or a hyphen between a letter or mark and a letter. It has at most 20 code points as typed, and is printed as typed.
 - A name has nothing that Unicode calls default ignorable. It also needs a letter other than the two blank hieroglyphs, U+13441 and U+13442, which are invisible without being default ignorable.
 - Capitals don't matter in anything but a name, and "the" may come before a keepsake.
 - A mistyped line leaves the connection open. It's closed after a wrong code or key, a line of over 256 bytes or that takes five minutes to arrive, or silence for ten minutes (two hours with a seat).

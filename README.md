@@ -13,6 +13,8 @@ The server is for strangers, but isn't meant to withstand a determined attacker.
 
 Each player connects, as with `nc 127.0.0.1 7000`. One types `new Ann` (or `new Ann sunday`, to go backward) and is given a code. The other types `join CODE Bo`. Each is given a `resume` line that brings them back after a disconnection or a restart. `help` lists the commands, and `rules` explains the game.
 
+A name is one word of up to 20 characters, in any script, like Zoë, O'Neil, Anne-Marie or प्रिया.
+
 ## The game
 
 One partner starts on Monday and the other on Sunday. A turn is a day each, with one deed for its morning, its afternoon and its evening.

@@ -7,7 +7,6 @@ import server/scenarios {
 }
 import ./calendar { Pair, Traveler }
 import ./game { Game }
-import ./refusal { Refusal }
 import ./samples
 
 with scenarios
@@ -346,7 +345,7 @@ test "a shutdown doesn't wait for an idle player" {
 
 // ## Names
 
-const bad_name = "{Refusal.bad_name.message}\n"
+const bad_name = "A name is one word of up to 20 characters, like Zoë, O'Neil or Anne-Marie.\n"
 
 test "a real name starts or joins a game, and the partner sees it as it was typed" {
   name = each(
@@ -365,6 +364,22 @@ test "a real name starts or joins a game, and the partner sees it as it was type
 
     _ = send("second", "join {argument_of("join", send("cy", "new Cy"))} {name}")
     expect receive("cy").contains("and {name}'s on Sunday.")
+  })
+}
+
+test "any other name is refused, and the player can try again" {
+  too_long = "e\u{308}".repeat(10) + "e"
+  with_server(() => {
+    code = argument_of("join", send("cy", "new Cy"))
+    for connection in ["ann", "bo"] { _ = receive(connection) }
+    for name in ["-Ann", "Ann-", "A--n", "'", "Ann2", "\u{308}Ann", "A-\u{308}n", too_long] {
+      expect send("ann", "new {name}") == bad_name
+      expect send("bo", "join {code} {name}") == bad_name
+    }
+
+    expect receive("cy") == ""
+    expect send("ann", "new Ann").contains("  join ")
+    expect send("bo", "join {code} Bo").ends_with("> Sunday morning. What do you do?\n")
   })
 }
 

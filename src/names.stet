@@ -8,7 +8,27 @@ pub type Name = Text where is_name(it)
 
 fn is_name(text: Str) -> Bool {
   chars = text.char_list()
-  chars.size <= max_name_size and chars.all(c => unicode.is_letter(c)) and is_visible(chars)
+  chars.size <= max_name_size and is_word(chars) and is_visible(chars)
+}
+
+// A joiner is an apostrophe or a hyphen.
+type Kind = letter | mark | joiner | other
+
+fn kind_of(c: Char) -> Kind {
+  if unicode.is_letter(c) { return :letter }
+  if unicode.category(c) is :nonspacing_mark | :spacing_mark | :enclosing_mark { return :mark }
+  if c is '\'' | '’' | '-' { :joiner } else { :other }
+}
+
+fn is_word(chars: [Char]) -> Bool {
+  var needs_letter = true  // at the start, and after a joiner
+  for c in chars {
+    kind = kind_of(c)
+    if kind is :other or (needs_letter and kind is not :letter) { return false }
+    needs_letter = kind is :joiner
+  }
+
+  not needs_letter
 }
 
 fn is_visible(chars: [Char]) -> Bool {
