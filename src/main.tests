@@ -346,6 +346,7 @@ test "a shutdown doesn't wait for an idle player" {
 // ## Names
 
 const bad_name = "A name is one word of up to 20 characters, like Zoë, O'Neil or Anne-Marie.\n"
+const name_taken = "Your partner has that name. Choose another.\n"
 
 test "a real name starts or joins a game, and the partner sees it as it was typed" {
   name = each(
@@ -389,6 +390,26 @@ test "a name with an invisible character is refused" {
     expect send("ann", "new \u{3164}") == bad_name
     for unseen in "\u{3164}\u{34f}\u{fe0f}\u{200b}\u{202e}".chars {
       expect send("ann", "new Ann{unseen}") == bad_name
+    }
+  })
+}
+
+test "nobody can join under the waiting partner's name, however it's typed" {
+  (first, same, different) = each(
+    ("Sam", "Sam", "Sammy"),
+    ("Sam", "SAM", "Sammy"),
+    ("Zo\u{eb}", "ZOE\u{308}", "Zoe"),
+    ("O'Neil", "o’neil", "ONeil"),
+  )
+  with_server(() => {
+    code = argument_of("join", send("ann", "new {first} {each("monday", "sunday")}"))
+    for connection in ["bo", "cy"] { _ = receive(connection) }
+    expect send("bo", "join {code} {same}") == name_taken
+    expect receive("ann") == ""
+
+    expect send("bo", "join {code} {different}").ends_with("morning. What do you do?\n")
+    for name in [first, different] {
+      expect send("cy", "join {code} {name}") == "That game already has its two players.\n"
     }
   })
 }
