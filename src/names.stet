@@ -38,3 +38,12 @@ fn is_visible(chars: [Char]) -> Bool {
 
 // These letters are drawn as empty space, though they aren't default ignorable.
 fn is_blank_hieroglyph(c: Char) -> Bool { c is '\u{13441}' | '\u{13442}' }
+
+// Whether two names differ only in capitals, in how an accent is encoded, or in their apostrophes.
+// Either may be a saved name that would now be refused.
+pub fn are_same(a: Str, b: Str) -> Bool { key(a) == key(b) or turkish_key(a) == turkish_key(b) }
+
+fn key(name: Str) -> Text { unicode.name_key(name.replace("’", "'")) }
+
+// Unicode pairs I with i, but in Turkish the pairs are İ with i, and I with ı.
+fn turkish_key(name: Str) -> Text { key(unicode.nfc(name).replace("İ", "i").replace("I", "ı")) }

@@ -56,3 +56,46 @@ test "a name has up to twenty code points, of whatever kind" {
   expect Name.of(twenty) is some(name) and name == twenty
   expect Name.of("{twenty}e") is none
 }
+
+test "two names are the same just when they differ in capitals, encoding or apostrophes" {
+  // Each row has the spellings of one name.
+  rows: List<List<Text>> = [
+    ["Sam", "SAM", "sAm"],
+    ["Sammy"],
+    ["S\u{430}m"],  // Its Cyrillic letter only looks like an a.
+    ["Zoe", "ZOE"],
+    ["Zo\u{eb}", "Zoe\u{308}", "ZO\u{cb}", "ZOE\u{308}"],
+    ["Zo\u{e9}"],
+    ["O'Neil", "o’neil", "O’NEIL"],
+    ["O-Neil"],
+    ["ONeil"],
+    ["D'a’b", "D’a'b"],
+    ["Vi\u{1ec7}t", "Vie\u{323}\u{302}t", "VIE\u{302}\u{323}T"],
+    ["Strauß", "STRAUSS"],
+    ["Νίκος", "ΝΊΚΟΣ"],
+    ["Işık", "IŞIK", "ışık"],
+    ["İpek", "ipek", "I\u{307}PEK"],
+    ["Sıla"],
+    ["Sila"],
+    ["प्रिया"],
+    ["प्रिय"],
+  ]
+  for row in rows {
+    for a in row {
+      for b in rows.join([]) { expect are_same(a, b) == row.has(b) }
+    }
+  }
+}
+
+test "every letter is the same as its capital, its small form and its other encodings" {
+  set_time_limit(120s)
+  for number in 0..0x11_0000 {
+    c = Char.of(u32(number)) else continue
+    if not unicode.is_letter(c) { continue }
+
+    name = "{c}"
+    for form in [unicode.upper(name), unicode.lower(name), unicode.nfd(name), unicode.nfc(name)] {
+      expect form == name or are_same(name, form)
+    }
+  }
+}

@@ -32,6 +32,13 @@ pub fn Room.keeps_players_of(self, earlier: Room) -> Bool {
     )
 }
 
+// Whether both seats are taken, under one name.
+pub fn Room.has_namesakes(self) -> Bool {
+  @seats.forward is some(forward)
+    and @seats.backward is some(backward)
+    and names.are_same(forward.name, backward.name)
+}
+
 pub spec fn Room.opens(self, who: Traveler, key: Str) -> Bool {
   @seats.of(who)?.key_hash == sha256.sha256(key)
 }

@@ -47,6 +47,15 @@ pub State is saved_state.Stored {
     kept_players = tx.keeps_rule("a player keeps their seat, key and wishes", players_stay)
     proved require kept_players
 
+    // A game that was full already may have been saved before this rule.
+    names_differ = after.rooms.all_changes(before.rooms, (_, old_room, new_room) => {
+      later = new_room else return true
+      (old_room is some(earlier) and earlier.free_seat() is none) or not later.has_namesakes()
+    })
+
+    kept_names = tx.keeps_rule("nobody joins a partner of the same name", names_differ)
+    proved require kept_names
+
     now = tx.now
     games_last = after.rooms.all_changes(before.rooms, (_, old_room, new_room) => {
       match (old_room, new_room) {
