@@ -1,7 +1,7 @@
 # Notes
 
 ## Open questions about the spec
-- **May two partners have one name?** Taken as yes, though their story can't then say which of them did what.
+None.
 
 ## Rules that must always hold
 1. What I've recorded is never changed by a later turn, mine or my partner's.
@@ -15,6 +15,7 @@
 9. If Thursday shows a keepsake in someone's hands, and we finish without a paradox, it was in their hands at that moment of our history.
 10. No name that's accepted is invisible, or can control my terminal.
 11. A refused name changes nothing. A saved game keeps its names, even those that would now be refused, and can be resumed and finished.
+12. My partner and I never have the same name, unless our game was joined before that was refused.
 
 ## Other rules that a player would notice
 - Keepsakes follow the calendar, and both partners live each day from morning to evening. So the Sunday partner may use a thing first, and arrange to have had it afterward.
@@ -32,6 +33,9 @@
 - A deed is for the hour of the last prompt that the server wrote before reading it, and isn't recorded if the game has moved on from there. So a line that's sent ahead is played in the hour that follows, even on a new day.
 - A name begins with a letter. It may have combining marks, each after a letter or another mark, and an apostrophe (' or ’) or a hyphen between a letter or mark and a letter. It has at most 20 code points as typed, and is printed as typed.
 - A name has nothing that Unicode calls default ignorable. It also needs a letter other than the two blank hieroglyphs, U+13441 and U+13442, which are invisible without being default ignorable.
+- Capitals go by Unicode's rules or by Turkish ones, so STRAUSS can't join Strauß, nor IŞIK Işık, but Sila may join Sıla.
+- A refused name leaves the connection open and the invitation good. It isn't counted as a wrong code, and the waiting partner is told nothing. A `join` is checked for a valid name, then for its code, then for a free seat, and last for the partner's name.
+- A space ends a name, so `new Mary Ann` is told that it isn't a command, as `new Bo friday` is.
 - Capitals don't matter in anything but a name, and "the" may come before a keepsake.
 - A mistyped line leaves the connection open. It's closed after a wrong code or key, a line of over 256 bytes or that takes five minutes to arrive, or silence for ten minutes (two hours with a seat).
 - After 30 wrong codes, a public address gets one try at joining every two seconds. Keys aren't slowed.

@@ -13,7 +13,7 @@ The server is for strangers, but isn't meant to withstand a determined attacker.
 
 Each player connects, as with `nc 127.0.0.1 7000`. One types `new Ann` (or `new Ann sunday`, to go backward) and is given a code. The other types `join CODE Bo`. Each is given a `resume` line that brings them back after a disconnection or a restart. `help` lists the commands, and `rules` explains the game.
 
-A name is one word of up to 20 characters, in any script, like Zoë, O'Neil, Anne-Marie or प्रिया.
+A name is one word of up to 20 characters, in any script, like Zoë, O'Neil, Anne-Marie or प्रिया. Partners need different names, and capitals, the encoding of an accent or the kind of apostrophe don't make a difference. An accent does, so Zoe may join Zoë. Letters that only look alike aren't caught: Sam with a Cyrillic а may join Sam. Players in different games may share a name.
 
 ## The game
 

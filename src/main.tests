@@ -2,8 +2,8 @@
 import fake_net
 import tasks
 import server/scenarios {
-  checkpoint, kill, move_clock, power_loss, send_sigterm, set_disk_fault, start, wait, write_bytes,
-  write_file,
+  checkpoint, kill, move_clock, power_loss, send_sigterm, set_disk_fault, start, stored_rows, wait,
+  write_bytes, write_file,
 }
 import ./calendar { Pair, Traveler }
 import ./game { Game }
@@ -414,6 +414,38 @@ test "nobody can join under the waiting partner's name, however it's typed" {
   })
 }
 
+test "a refused name isn't a wrong code, and changes nothing that's saved" {
+  (name, refusal) = each(("SAM", name_taken), ("Sam2", bad_name))
+  with_server(() => {
+    code = argument_of("join", send("sam", "new Sam"))
+    before = stored_rows("rooms")
+    replies = tasks.map_index(40, _ => visit_from(home, "join {code} {name}"))
+    expect replies.all(reply => reply.ends_with("{refusal}Until yesterday.\n"))
+    expect before.size == 1 and stored_rows("rooms") == before
+    expect receive("sam") == ""
+    expect visit_from(home, "join {code} Bo").contains("What do you do?")
+  })
+}
+
+test "when a namesake and someone else take an invitation at once, the other gets the seat" {
+  with_server(() => {
+    code = argument_of("join", send("ann", "new Sam"))
+    replies =
+      simulate(only: [], () => tasks.map(["Sam", "Bo"], name => send(name, "join {code} {name}")))
+    expect replies[0].ends_with(name_taken) or replies[0].ends_with("has its two players.\n")
+    expect replies[1].ends_with("> Sunday morning. What do you do?\n")
+    expect receive("ann").contains("and Bo's on Sunday.")
+  })
+}
+
+test "players in different games may share a name" {
+  with_server(() => {
+    _ = start_game()
+    code = argument_of("join", send("another bo", "new Bo"))
+    expect send("another ann", "join {code} Ann").ends_with("> Sunday morning. What do you do?\n")
+  })
+}
+
 // ## Games that were saved when a name could be any letters
 
 // The server of commit a38a3da saved this data folder, and gave out the keys below. In its two full
@@ -481,5 +513,12 @@ test "an old invitation is still good" {
     code = argument_of("join", send("ann", "resume {waiting.key}"))
     expect send("bo", "join {code} Bo").contains("and {waiting.name}'s on Monday.")
     expect receive("ann").ends_with("> Monday morning. What do you do?\n")
+  })
+}
+
+test "an old invitation can't be taken under its sender's name" {
+  with_old_store(() => {
+    code = argument_of("join", send("ann", "resume {old_sam.key}"))
+    expect send("bo", "join {code} Sam").ends_with(name_taken)
   })
 }

@@ -3,6 +3,7 @@ pub table Refusal  | message: Str {
   unknown_command  | "That isn't a command. Type help for the list."
   unknown_keepsake | "There's no such keepsake. Type keepsakes for the list."
   bad_name         | "A name is one word of up to 20 characters, like Zoë, O'Neil or Anne-Marie."
+  name_taken       | "Your partner has that name. Choose another."
   server_full      | "This server has no room for another game."
   not_seated       | "You aren't in a game yet. Type new NAME, or join CODE NAME."
   already_seated   | "You're in a game already. Connect again for another."

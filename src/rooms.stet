@@ -55,17 +55,25 @@ pub fn new_key(code: Str) -> Text { "{code}-{codec.hex(Random.bytes(16))}" }
 
 pub fn code_of(key: Str) -> Str { key.cut('-').0 }
 
+pub spec fn Room.name_of(self, who: Traveler) -> Text? { @seats.of(who)?.name }
+
+pub fn Room.has_player_named(self, name: Str) -> Bool {
+  Traveler.all.any(who => @seats.of(who) is some(seat) and names.are_same(seat.name, name))
+}
+
 pub fn Room.sit(edit self, who: Traveler, name: Name, key: Str) {
+  claim succeeds == ((old @seats).of(who) is none and not (old self).has_player_named(name))
+
   // Nobody loses a seat to someone who comes later.
-  claim succeeds == ((old @seats).of(who) is none)
   claim every seated: Traveler {
     if (old @seats).of(seated) is not none { @seats.of(seated) == (old @seats).of(seated) }
   }
 
-  claim if succeeds { @opens(who, key) }
+  claim if succeeds { @opens(who, key) and @name_of(who) == name }
   claim @seats.of(who.partner()) == (old @seats).of(who.partner()) and @game == old @game
 
   if @seats.of(who) is not none { fail Refusal.seat_taken }
+  if @has_player_named(name) { fail Refusal.name_taken }
   @seats.of(who) = Seat { name, key_hash: sha256.sha256(key) }
 }
 

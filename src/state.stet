@@ -98,7 +98,13 @@ pub fn State.open_room(edit self, name: Name, who: Traveler, now: Moment) -> Tex
 
 // Returns the key to the second seat.
 pub fn State.join_room(edit self, code: Str, name: Name, now: Moment) -> Text {
-  claim succeeds == ((old @rooms).row(code) is some(room) and room.free_seat() is not none)
+  claim succeeds
+    == ((old @rooms).row(code) is some(room)
+      and room.free_seat() is not none
+      and not room.has_player_named(name))
+
+  // **A refused name changes nothing.**
+  claim if fails { identical(self, old self) }
 
   // It fills the free seat, and does nothing to this game or any other.
   claim if succeeds {
@@ -107,6 +113,7 @@ pub fn State.join_room(edit self, code: Str, name: Name, now: Moment) -> Text {
       and @rooms.row(code) is some(later)
       and earlier.free_seat() is some(who)
       and later.opens(who, result)
+      and later.name_of(who) == name
       and later.game == earlier.game
   }
 
