@@ -32,3 +32,13 @@ test "the partner's wishes come into view when the game is over" {
   over = room_after(7, [])
   expect view_of(over, :forward).partner_wishes == view_of(over, :backward).wishes
 }
+
+// `sit` won't seat namesakes, so this fills the seat by hand, as a slip in later code might.
+test "the store's rule for names notices two partners with one name" {
+  name = each("SAM", "Pam")
+  var room = Room(Pair { forward: [], backward: [] })
+  room.sit(:forward, "Sam", "key")
+  expect not room.has_namesakes()
+  room.seats.backward = Seat { name, key_hash: [0; 32] }
+  expect room.has_namesakes() == (name == "SAM")
+}
