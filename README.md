@@ -67,8 +67,9 @@ When a recorded event can no longer happen, the server names it as a paradox, an
 
 **Seats and stored games**
 - A key opens only a seat that holds its hash, and a newcomer can't take a seat that's filled. Starting or joining a game changes no other.
+- A free seat goes to whoever joins with its code, under the name that they gave, unless that's the same as their partner's. A join that the store refuses changes nothing there. Which names are valid, and which count as the same, is only tested.
 - A stored move writes no deed but its own, for the seat that its key opens, in the hour that was offered. It leaves every other game alone. With the right key and hour, and a partner, it does just what the game's rules say. The server has no other way to make a move.
-- No change to the store alters a recorded event, or a seated player's name, key or wishes, or removes a game less than thirty days after its last change. These three are also checked on every save.
+- No change to the store alters a recorded event, or a seated player's name, key or wishes, or removes a game less than thirty days after its last change, or fills a game with two partners of the same name. These four are also checked on every save.
 
 The proofs take the store's tables and SHA-256 on trust. Most are about calls that return, so they don't rule out a panic, or a search that outruns a connection's limits. They stop at the view and the stored game: nothing that's printed is proved.
 
@@ -76,6 +77,8 @@ The proofs take the store's tables and SHA-256 on trust. Most are about calls th
 
 - That a connection uses its own key, and is sent its own view. For secret wishes, twin games are played over the server's connections, and all that one player is sent is compared byte for byte: screens, news, refusals and every topic.
 - That Thursday's screens show exactly what the rules above say, including what a partner is looking for. They're compared with a slow model.
+- Which names are valid, and that none is invisible or can control a terminal: every character is tried, and every short order of letters, marks, apostrophes and hyphens. Also which names count as the same, that screens print a name as typed, and that a refused one isn't a wrong code.
+- That games saved under the earlier rule for names can be resumed and finished. test/old_store is a data folder that the earlier server wrote.
 - Who mends which keepsake, the order of turns, and which reason a refusal gives.
 - All the text: hints, which diary pages are open, the paradox's name, and the final story with its score. The stories of drawn games are read back, and compared with their records.
 - The server: reading commands, that the key it hands out is random and leads back to its game, players who act at once, limits, the slowing of wrong invitation codes, removing old games, and that a move which was reported survives a crash or a power failure.
