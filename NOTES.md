@@ -1,7 +1,7 @@
 # Notes
 
 ## Open questions about the spec
-None.
+- **Is `new Mary Ann` a bad name, or a bad command?** Taken as a bad command, like `new Bo friday`, since a space ends a name. So is `join CODE Mary Ann`. The alternative is to answer both with the rule for names, which would also be the answer to a mistyped day.
 
 ## Rules that must always hold
 1. What I've recorded is never changed by a later turn, mine or my partner's.
@@ -35,7 +35,6 @@ None.
 - A name has nothing that Unicode calls default ignorable. It also needs a letter other than the two blank hieroglyphs, U+13441 and U+13442, which are invisible without being default ignorable.
 - Capitals go by Unicode's rules or by Turkish ones, so STRAUSS can't join Strauß, nor IŞIK Işık, but Sila may join Sıla.
 - A refused name leaves the connection open and the invitation good. It isn't counted as a wrong code, and the waiting partner is told nothing. A `join` is checked for a valid name, then for its code, then for a free seat, and last for the partner's name.
-- A space ends a name, so `new Mary Ann` is told that it isn't a command, as `new Bo friday` is.
 - Capitals don't matter in anything but a name, and "the" may come before a keepsake.
 - A mistyped line leaves the connection open. It's closed after a wrong code or key, a line of over 256 bytes or that takes five minutes to arrive, or silence for ten minutes (two hours with a seat).
 - After 30 wrong codes, a public address gets one try at joining every two seconds. Keys aren't slowed.

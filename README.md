@@ -67,7 +67,7 @@ When a recorded event can no longer happen, the server names it as a paradox, an
 
 **Seats and stored games**
 - A key opens only a seat that holds its hash, and a newcomer can't take a seat that's filled. Starting or joining a game changes no other.
-- A free seat goes to whoever joins with its code, under the name that they gave, unless that's the same as their partner's. A join that the store refuses changes nothing there. Which names are valid, and which count as the same, is only tested.
+- The store gives a free seat to whoever joins with its code, under the name that they gave, unless that's the same as their partner's. A join that it refuses changes nothing there. Which names are valid, and which count as the same, is only tested.
 - A stored move writes no deed but its own, for the seat that its key opens, in the hour that was offered. It leaves every other game alone. With the right key and hour, and a partner, it does just what the game's rules say. The server has no other way to make a move.
 - No change to the store alters a recorded event, or a seated player's name, key or wishes, or removes a game less than thirty days after its last change, or fills a game with two partners of the same name. These four are also checked on every save.
 
