@@ -1,14 +1,14 @@
 # Notes
 
 ## Open questions about the spec
-- **Is `new Mary Ann` a bad name, or a bad command?** Taken as a bad command, like `new Bo friday`, since a space ends a name. So is `join CODE Mary Ann`. The alternative is to answer both with the rule for names, which would also be the answer to a mistyped day.
+- **Does a dream arrive if the last move of its turn causes a paradox?** Taken as no, since the next turn never begins. So the partner's `diary` leaves it out, though the ending marks its wish.
 
 ## Rules that must always hold
 1. What I've recorded is never changed by a later turn, mine or my partner's.
 2. No keepsake is in two places at the same moment of the calendar.
 3. We only lose to a paradox when a recorded event can't happen, however we'd fill the hours that are left, and we're told which event.
 4. If we finish the week without a paradox, everything that we recorded really happened.
-5. My partner doesn't see my wishes until the game is over, and nobody else can play my part.
+5. My partner doesn't see my wishes until the game is over, except in dreams that have arrived, and nobody else can play my part.
 6. The wishes that we're dealt can all come true in one week.
 7. We're never stuck: until the game is over, one of us can move.
 8. No screen shows a keepsake in both partners' hands.
@@ -16,6 +16,9 @@
 10. No name that's accepted is invisible, or can control my terminal.
 11. A refused name changes nothing. A saved game keeps its names, even those that would now be refused, and can be resumed and finished.
 12. My partner and I never have the same name, unless our game was joined before that was refused.
+13. Until the game is over, nothing that my partner is sent depends on a wish that I haven't dreamed of, or on a dream that hasn't arrived.
+14. Every dream that arrives is true of the wish that I chose. I get two at most, and none is lost or changed, even by a restart.
+15. A game with dreams has the same deja vus, ending and score as that game with waits in their place.
 
 ## Other rules that a player would notice
 - Keepsakes follow the calendar, and both partners live each day from morning to evening. So the Sunday partner may use a thing first, and arrange to have had it afterward.
@@ -29,11 +32,18 @@
 - A deed that can't itself be done is refused at no cost. But in an hour when a handover is owed, any other deed counts as breaking it, apart from mending what only the partner can mend.
 - The three deja vus are shared. Once any is spent, a player who comes back is told how many are left. One is also spent on a deed that would leave too few free hours for all that's recorded.
 - If several events can't happen, the paradox names the earliest in the calendar, and within an hour the one that was written first.
-- Each player has one wish of each kind: to use a keepsake on a day, to give one mended on a day, and to end the week with one mended. Granting all six can take luck, since they're private.
+- Each player has one wish of each kind: to use a keepsake on a day, to give one mended on a day, and to end the week with one mended. They're numbered in that order. Granting all six can take luck, since only two of a player's three can be made known.
+- A refused dream costs nothing, even in an hour when a handover is owed, and the partner is told nothing. It gets the first reason that applies: it isn't `dream 1`, `dream 2` or `dream 3`; whatever a `wait` would be refused with; it's turn 7; that wish has been dreamed of; no dreams are left.
+- A dream that deja vu stops isn't spent, and never arrives. One that causes a paradox is recorded.
+- A dream's hour reads "dozed, and dreamed" in `week`, in the dreamer's diary page and in the final story.
+- Dreams stand just under the heading of the turn in which they arrive, in the order dreamed, whenever its screen is shown. From then on, the partner's `diary` ends with them, oldest first.
+- A wish that's been dreamed of is marked "(dreamed of)" in its owner's list, and in either ending, whether or not the dream arrived. Until the game is over, the list ends with the number of dreams left.
+- A game that was saved before there were dreams has two for each player.
 - A deed is for the hour of the last prompt that the server wrote before reading it, and isn't recorded if the game has moved on from there. So a line that's sent ahead is played in the hour that follows, even on a new day.
 - A name begins with a letter. It may have combining marks, each after a letter or another mark, and an apostrophe (' or ’) or a hyphen between a letter or mark and a letter. It has at most 20 code points as typed, and is printed as typed.
 - A name has nothing that Unicode calls default ignorable. It also needs a letter other than the two blank hieroglyphs, U+13441 and U+13442, which are invisible without being default ignorable.
 - Capitals go by Unicode's rules or by Turkish ones, so STRAUSS can't join Strauß, nor IŞIK Işık, but Sila may join Sıla.
+- In `new` or `join`, a name with a space in it gets the rule for names. So does a mistyped day, as in `new Bo friday`.
 - A refused name leaves the connection open and the invitation good. It isn't counted as a wrong code, and the waiting partner is told nothing. A `join` is checked for a valid name, then for its code, then for a free seat, and last for the partner's name.
 - Capitals don't matter in anything but a name, and "the" may come before a keepsake.
 - A mistyped line leaves the connection open. It's closed after a wrong code or key, a line of over 256 bytes or that takes five minutes to arrive, or silence for ten minutes (two hours with a seat).
