@@ -19,6 +19,7 @@ pub fn parse(line: Str) -> Command {
     ["new", _] | ["new", _, "monday"] => :enter(:new(parse_name(typed[1]), :forward))
     ["new", _, "sunday"] => :enter(:new(parse_name(typed[1]), :backward))
     ["join", code, _] => :enter(:join(code, parse_name(typed[2])))
+    ["new", _, _, ..] | ["join", _, _, _, ..] => fail Refusal.bad_name
     ["resume", key] => :enter(:resume(key))
     ["help"] => :help
     ["rules"] => :rules
@@ -40,7 +41,9 @@ fn parse_name(word: Str) -> Name { Name.of(word) else fail Refusal.bad_name }
 expect parse(" NEW  Zoë ") == :enter(:new("Zoë", :forward))
 expect parse("new Bo Sunday") == :enter(:new("Bo", :backward))
 expect parse("join 0A1B Bo") == :enter(:join("0a1b", "Bo"))
-expect parse("new Bo friday") fails :unknown_command
+expect parse("new Bo friday") fails :bad_name
+expect parse("new") fails :unknown_command
+expect parse("join 0a1b") fails :unknown_command
 expect parse("new \u{1b}[2J") fails :bad_name
 expect parse("new {"a".repeat(21)}") fails :bad_name
 expect parse("Mend the Flute") == :play(:handle(:mend, :flute))

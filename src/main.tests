@@ -384,6 +384,19 @@ test "any other name is refused, and the player can try again" {
   })
 }
 
+test "a name with a space, or a mistyped day, gets the rule for names" {
+  with_server(() => {
+    code = argument_of("join", send("ann", "new Ann"))
+    _ = receive("mary")
+    for line in ["new Mary Ann", "new Mary Ann sunday", "new Bo friday", "join {code} Mary Ann"] {
+      expect send("mary", line) == bad_name
+    }
+
+    expect receive("ann") == ""
+    expect send("mary", "join {code} Mary").ends_with("> Sunday morning. What do you do?\n")
+  })
+}
+
 test "a name with an invisible character is refused" {
   with_server(() => {
     _ = receive("ann")
