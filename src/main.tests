@@ -482,10 +482,10 @@ const old_games: [Pair<OldSeat>] = [
 const old_sam = OldSeat { name: "Sam", key: "73c9f01263-9c1c636d13a34fc143162882b71a0035" }
 const old_unseen = OldSeat { name: "\u{3164}", key: "e84e459d72-aa5ba92640f8ca69107e12849fd460ff" }
 
-fn with_old_store(scenario: fn()) {
+fn with_store(files: [(Str, [u8])], scenario: fn()) {
   with_server(() => {
     kill()
-    for (name, contents) in old_store { write_file("data/{name}", contents) }
+    for (name, contents) in files { write_file("data/{name}", contents) }
     start([])
     scenario()
   })
@@ -493,7 +493,7 @@ fn with_old_store(scenario: fn()) {
 
 test "an old game keeps its names and its record, and can be played to the end" {
   seats = old_games[each(0..2)]
-  with_old_store(() => {
+  with_store(old_store, () => {
     var mirror = Game()
     for (who, thing) in [(Traveler.forward, "flute"), (Traveler.backward, "locket")] {
       (own, partners) = (seats.of(who), seats.of(who.partner()))
@@ -522,7 +522,7 @@ test "an old game keeps its names and its record, and can be played to the end" 
 
 test "an old invitation is still good" {
   waiting = each(old_sam, old_unseen)
-  with_old_store(() => {
+  with_store(old_store, () => {
     code = argument_of("join", send("ann", "resume {waiting.key}"))
     expect send("bo", "join {code} Bo").contains("and {waiting.name}'s on Monday.")
     expect receive("ann").ends_with("> Monday morning. What do you do?\n")
@@ -530,8 +530,41 @@ test "an old invitation is still good" {
 }
 
 test "an old invitation can't be taken under its sender's name" {
-  with_old_store(() => {
+  with_store(old_store, () => {
     code = argument_of("join", send("ann", "resume {old_sam.key}"))
     expect send("bo", "join {code} Sam").ends_with(name_taken)
+  })
+}
+
+// ## A game that was saved before there were dreams
+
+// The server of commit 68361e7 saved this data folder on Ann's Tuesday afternoon.
+const turn_2_store = embed "../test/turn_2_store/"
+const turn_2_ann = "f81bcefe40-341e27ce4eaf51d1010ce5f27e2334b6"
+const turn_2_bo = "f81bcefe40-7a2565df3efe568f18f12b58b01364f5"
+
+test "a game that was saved in turn 2 resumes with its record and wishes" {
+  with_store(turn_2_store, () => {
+    expect send("ann", "resume {turn_2_ann}").ends_with("> Tuesday afternoon. What do you do?\n")
+    expect send("bo", "resume {turn_2_bo}").ends_with("> Saturday morning. What do you do?\n")
+    expect send("ann", "week").lines()[2..] == [
+      "Monday     I found the flute at the bottom of the linen chest. Later I watched",
+      "           the ferry come in. That evening I set two cups out, by habit.",
+      "Tuesday    I cut new pads for the flute.",
+    ]
+    expect send("bo", "week").lines()[2..] == [
+      "Sunday     I lay listening to the bells. Later I found the locket behind a",
+      "           drawer of the writing desk. That evening I left the lamp burning.",
+    ]
+    expect send("ann", "wishes").lines()[1..] == [
+      "  to use the camera on Tuesday",
+      "  to give Bo the harmonica, mended, on Thursday",
+      "  to have the locket, mended, when Sunday ends",
+    ]
+    expect send("bo", "wishes").lines()[1..] == [
+      "  to use the harmonica on Saturday",
+      "  to give Ann the locket, mended, on Saturday",
+      "  to have the flute, mended, when Sunday ends",
+    ]
   })
 }
