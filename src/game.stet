@@ -85,6 +85,12 @@ pub proof fn someone_can_move(game: Game) {
 
 pub fn Game.deja_vus_left(self) -> Int { max_deja_vus - @deja_vus.size }
 
+// The hour that a traveler's move would spend, if they may move at all.
+pub fn Game.hour_to_spend(self, who: Traveler) -> Time {
+  if @ending() is not none { fail Refusal.game_over }
+  @hour_to_play(who) else fail Refusal.partner_to_move
+}
+
 pub fn Game.play(edit self, who: Traveler, deed: Deed) {
   claim if fails { identical(self, old self) }
   claim if (old self).ending() is not none or (old self).hour_to_play(who) is none {
@@ -137,8 +143,7 @@ pub fn Game.play(edit self, who: Traveler, deed: Deed) {
     }
   }
 
-  if @ending() is not none { fail Refusal.game_over }
-  time = @hour_to_play(who) else fail Refusal.partner_to_move
+  time = @hour_to_spend(who)
   event = Event { time, who, deed }
   var draft = @week
   draft.record(event)

@@ -21,4 +21,7 @@ pub table Refusal  | message: Str {
   cannot_give      | "There's no way that you could have that by now."
   cannot_receive   | "There's no way that your partner could have that by now."
   hour_spent       | "Your partner has lived this hour already, and nothing changed hands."
+  no_night_left    | "No night is left for a dream."
+  dreamed_already  | "You've dreamed of that already."
+  no_dreams_left   | "You have no dreams left."
 }

@@ -3,6 +3,7 @@ import codec
 import sha256
 import server/store
 import ./calendar { Pair, Traveler }
+import ./dreams { Dream, WishNumber }
 import ./game { Ending, Game }
 import ./history { History }
 import ./keepsakes { Deed }
@@ -17,6 +18,7 @@ pub type Room {
   seats: Pair<Seat?> = Pair { forward: none, backward: none },
   wishes: Pair<List<Wish>>,  // Only `view` gives these out.
   pub readonly game: Game,
+  dreams: Pair<List<Dream>> = Pair { forward: [], backward: [] },  // each dreamer's, oldest first
   pub last_used: Moment = Moment.epoch(),
 }
 
@@ -102,6 +104,16 @@ pub fn Room.play(edit self, who: Traveler, deed: Deed) {
 
   if @free_seat() is not none { fail Refusal.no_partner }
   @game.play(who, deed)
+}
+
+pub fn Room.dream(edit self, who: Traveler, number: WishNumber) {
+  if @free_seat() is not none { fail Refusal.no_partner }
+  dream = Dream { time: @game.hour_to_spend(who), wish: @wishes.of(who)[number - 1] }
+  if dream.refusal(who, @dreams.of(who)) is some(refusal) { fail refusal }
+
+  @game.play(who, :wait)
+  is_stopped_by_deja_vu = @game.week.deed(dream.time, who) is none
+  if not is_stopped_by_deja_vu { @dreams.of(who).push(dream) }
 }
 
 // What one player's screen is made from.

@@ -112,13 +112,17 @@ pub fn room_after(turns: Int, events: [Str]) -> Room {
     backward: [:use(:flute, :sunday), :give(:spyglass, :saturday), :keep(:fiddle)],
   })
 
+  play_on(edit room, events, turns)
+  room
+}
+
+// Plays on to the end of a turn, doing those events and otherwise waiting.
+pub fn play_on(edit room: Room, events: [Str], turns: Int) {
   plan = history_of(events)
   while room.game.turns_finished() < turns {
     move = next_move(room.game, plan)
     room.play(move.who, move.deed)
   }
-
-  room
 }
 
 // Mostly follows the plan, but sometimes does anything at all.
