@@ -29,15 +29,15 @@ pub fn point_of_view(view: View, who: Traveler) -> Text {
   lived = own.sorted_by(event => who.hours_before(event.time))
   var text = "\n=== The week as {view.names.of(who)} lived it ===\n"
   for day in lived.chunks(calendar.hours_per_day) {
-    sentences = day.map(event => sentence(event, view.names.of(who.partner())))
+    sentences = day.map(event => sentence(view, event))
     text.add(paragraph(sentences.join(" "), label: day_of(day[0].time).title.pad_end(11)))
   }
 
   text
 }
 
-fn sentence(event: Event, partner: Str) -> Text {
-  story = wording.story(event, partner)
+fn sentence(view: View, event: Event) -> Text {
+  story = wording.story(event, view.names.of(event.who.partner()), view.dreams.of(event.who))
   match hour_of(event.time) {
     :morning => "I {story}."
     :afternoon => "Later I {story}."

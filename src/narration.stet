@@ -55,7 +55,7 @@ pub fn news(before: View, view: View) -> Text {
 
   for lived in earlier.hours_lived(view.who)..game.hours_lived(view.who) {
     event = game.week.event(view.who.time_after(lived), view.who) else panic("that hour was lived")
-    text.add("You {wording.story(event, view.partner_name())}.\n")
+    text.add("You {wording.story(event, view.partner_name(), view.dreams.of(view.who))}.\n")
   }
 
   if view.ending != before.ending or game.turns_finished() != earlier.turns_finished() {

@@ -21,6 +21,7 @@ pub table Refusal  | message: Str {
   cannot_give      | "There's no way that you could have that by now."
   cannot_receive   | "There's no way that your partner could have that by now."
   hour_spent       | "Your partner has lived this hour already, and nothing changed hands."
+  bad_dream        | "Type dream 1, dream 2 or dream 3."
   no_night_left    | "No night is left for a dream."
   dreamed_already  | "You've dreamed of that already."
   no_dreams_left   | "You have no dreams left."

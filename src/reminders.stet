@@ -38,9 +38,10 @@ pub fn diary_page(view: View, day: Day) -> Text? {
   is_reached = hours_before / calendar.hours_per_day <= view.game.turns_finished()
   if not is_reached or view.who.partner().hours_before(morning) >= hours_before { return none }
 
+  dreamed = view.dreams.of(view.who.partner())
   lines = view.game.week.events()
     .filter(event => event.who != view.who and calendar.day_of(event.time) == day)
-    .map(event => "  {hour_of(event.time).name.pad_end(11)}\"{wording.hint(event)}\"\n")
+    .map(event => "  {hour_of(event.time).name.pad_end(11)}\"{wording.hint(event, dreamed)}\"\n")
   "From {view.partner_name()}'s diary for {day.title}:\n{lines.join("")}"
 }
 

@@ -34,6 +34,14 @@ pub fn Room.keeps_players_of(self, earlier: Room) -> Bool {
     )
 }
 
+// Whether each player has all the dreams that they had in the earlier room, unchanged.
+pub fn Room.keeps_dreams_of(self, earlier: Room) -> Bool {
+  Traveler.all.all(who => {
+    (before, after) = (earlier.dreams.of(who), @dreams.of(who))
+    before.size <= after.size and after[..before.size] == before
+  })
+}
+
 // Whether both seats are taken, under one name.
 pub fn Room.has_namesakes(self) -> Bool {
   @seats.forward is some(forward)
@@ -91,6 +99,14 @@ pub fn Room.seat_for(self, key: Str) -> Traveler? {
   Traveler.all.first_where(who => @seats.of(who)?.key_hash == hash)
 }
 
+// How a player spends an hour.
+pub type Move = deed(Deed) | dream(WishNumber)
+
+// What the week records of it.
+pub spec fn Move.as_deed(self) -> Deed {
+  if self is :deed(deed) { deed } else { :wait }
+}
+
 pub fn Room.play(edit self, who: Traveler, deed: Deed) {
   claim if fails { identical(self, old self) }
   claim @seats == old @seats
@@ -124,6 +140,7 @@ pub data View {
   ending: Ending?,  // worked out once, since it takes a search
   wishes: List<Wish>,
   partner_wishes: List<Wish>?,  // none until the game is over
+  dreams: Pair<List<Dream>>,    // Until then, the partner's are only those that have arrived.
 }
 
 pub fn View.partner_name(self) -> Str { @names.of(@who.partner()) }
@@ -144,6 +161,10 @@ pub fn Room.view(self, who: Traveler) -> View? {
   }
 
   ending = @game.ending()
+  partner_dreams = @dreams.of(who.partner()).filter(dream => {
+    ending is not none or dream.turn(who.partner()) <= @game.turns_finished()
+  })
+
   View {
     who,
     names: Pair { forward: (try @seats.forward).name, backward: (try @seats.backward).name },
@@ -151,6 +172,7 @@ pub fn Room.view(self, who: Traveler) -> View? {
     ending,
     wishes: @wishes.of(who),
     partner_wishes: if ending is none { none } else { @wishes.of(who.partner()) },
+    dreams: Pair.from(who, @dreams.of(who), partner_dreams),
   }
 }
 

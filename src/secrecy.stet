@@ -15,7 +15,7 @@ pub fn twins_stay_alike(
   reader: Traveler,
   key: Str,
   offered: Time?,
-  deed: Deed,
+  move: Move,
   now: Moment,
 ) -> ProofOnly<Bool> fails nothing {
   claim result
@@ -24,8 +24,8 @@ pub fn twins_stay_alike(
   room = first.rooms.get(code) else return proof_only(true)
   twin = second.rooms.get(code) else return proof_only(true)
 
-  first_refusal = refusal_in(() => first.play(key, offered, deed, now))
-  second_refusal = refusal_in(() => second.play(key, offered, deed, now))
+  first_refusal = refusal_in(() => first.play(key, offered, move, now))
+  second_refusal = refusal_in(() => second.play(key, offered, move, now))
   proof_only(
     not twin.is_twin_of(room, reader)
       or (first_refusal == second_refusal

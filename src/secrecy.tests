@@ -1,47 +1,15 @@
 // Plays twin games over real connections, and compares every byte that one of the players is sent.
 import random
-import server/listener
-import server/rate
-import server/rules
 import server/scenarios { write_bytes }
 import ./calendar { Pair }
 import ./commands { Topic }
 import ./game { Game }
 import ./keepsakes { all_deeds }
 import ./samples
-import ./talk
-import ./wishes { Wish }
 
 with scenarios
 
 const codes: [Str] = ["real", "twin"]
-
-fn key_to(code: Str, who: Traveler) -> Text { "{code}-{who.name}" }
-
-// Like main, but with a game under each code. The real one deals at random, so it can't make twins.
-fn serve_games(deals: [Pair<List<Wish>>]) -> u8 {
-  with saved_state.Store = database.open_in("data"), rate.Rates = rate.Meter() {
-    database.upkeep().run(() => {
-      for at, code in codes {
-        var room = Room(deals[at])
-        room.sit(:forward, "Ann", key_to(code, :forward))
-        room.sit(:backward, "Bo", key_to(code, :backward))
-        database.change(rules.no_caller(), (state, tx) => state.save(code, room, tx.now))
-      }
-
-      _ = listener.serve(
-        "127.0.0.1",
-        8090,
-        talk.options,
-        _ => {},
-        connection => talk.handle_connection(edit connection),
-        talk.send_goodbye,
-      )
-    })
-  }
-
-  0
-}
 
 // Sends to the same seat of both games, and returns what each is told, less its own key.
 fn send(who: Traveler, lines: Str) -> List<Text> {
@@ -63,7 +31,7 @@ test "until the game is over, nothing that a player is sent depends on their par
     Topic.all.map(topic => "{topic.name}\n").join("") + "help\nrules\nnew Cy\nfind teapot\n"
 
   scenarios.run(
-    () => serve_games(deals),
+    () => serve_games(codes, deals),
     () => {
       expect are_alike(send(reader, "resume KEY\n"))
       expect not are_alike(send(reader.partner(), "resume KEY\n"))

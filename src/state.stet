@@ -4,10 +4,9 @@ part secrecy
 import server/saved_state
 import server/store
 import ./calendar { Time, Traveler }
-import ./keepsakes { Deed }
 import ./names { Name }
 import ./refusal { Refusal }
-import ./rooms { Room, View }
+import ./rooms { Move, Room, View }
 import ./wishes
 
 const max_rooms = 100_000
@@ -46,6 +45,14 @@ pub State is saved_state.Stored {
 
     kept_players = tx.keeps_rule("a player keeps their seat, key and wishes", players_stay)
     proved require kept_players
+
+    dreams_stay = after.rooms.all_changes(before.rooms, (_, old_room, new_room) => {
+      (some(earlier), some(later)) = (old_room, new_room) else return true
+      later.keeps_dreams_of(earlier)
+    })
+
+    kept_dreams = tx.keeps_rule("a dream is never lost or changed", dreams_stay)
+    proved require kept_dreams
 
     // A game that was full already may have been saved before this rule.
     names_differ = after.rooms.all_changes(before.rooms, (_, old_room, new_room) => {
@@ -141,7 +148,7 @@ pub fn State.unlock(self, key: Str) -> (Room, Traveler) {
 
 // `offered` is the hour that the player was last asked about. A deed can't be taken back, so it
 // mustn't land in an hour that they haven't been asked about.
-pub fn State.play(edit self, key: Str, offered: Time?, deed: Deed, now: Moment) {
+pub fn State.play(edit self, key: Str, offered: Time?, move: Move, now: Moment) {
   claim if fails { identical(self, old self) }
 
   // **Other games are left alone.**
@@ -157,7 +164,7 @@ pub fn State.play(edit self, key: Str, offered: Time?, deed: Deed, now: Moment) 
         and (later.game.week.deed(time, who) == earlier.game.week.deed(time, who)
           or (earlier.opens(who, key)
             and offered == time
-            and later.game.week.deed(time, who) == deed))
+            and later.game.week.deed(time, who) == move.as_deed()))
     }
   }
 
@@ -165,7 +172,7 @@ pub fn State.play(edit self, key: Str, offered: Time?, deed: Deed, now: Moment) 
   claim if (old self).unlock(key) returns (earlier, who)
       and earlier.free_seat() is none
       and earlier.game.hour_to_play(who) == offered
-      and earlier.game.after_move(who, deed) returns next {
+      and earlier.game.after_move(who, move.as_deed()) returns next {
     succeeds and @rooms.row(rooms.code_of(key))?.game == next
   } else {
     fails
@@ -174,7 +181,11 @@ pub fn State.play(edit self, key: Str, offered: Time?, deed: Deed, now: Moment) 
   (saved, who) = @unlock(key)
   if saved.game.hour_to_play(who) != offered { fail Refusal.moved_on }
   var room = saved
-  room.play(who, deed)
+  match move {
+    :deed(deed) => room.play(who, deed)
+    :dream(number) => room.dream(who, number)
+  }
+
   @save(rooms.code_of(key), room, now)
 }
 

@@ -1,5 +1,38 @@
+import server/listener
+import server/rate
+import server/rules
 import ./calendar { Pair }
 import ./samples
+import ./talk
+
+pub fn key_to(code: Str, who: Traveler) -> Text { "{code}-{who.name}" }
+
+// Like main, but with a game under each code. The real one deals at random, so a test can't choose
+// its wishes.
+pub fn serve_games(codes: [Str], deals: [Pair<List<wishes.Wish>>]) -> u8 {
+  with saved_state.Store = database.open_in("data"), rate.Rates = rate.Meter() {
+    database.upkeep().run(() => {
+      for at, code in codes {
+        if database.state().has_room(code) { continue }  // This is a restart.
+        var room = Room(deals[at])
+        room.sit(:forward, "Ann", key_to(code, :forward))
+        room.sit(:backward, "Bo", key_to(code, :backward))
+        database.change(rules.no_caller(), (state, tx) => state.save(code, room, tx.now))
+      }
+
+      _ = listener.serve(
+        "127.0.0.1",
+        8090,
+        talk.options,
+        _ => {},
+        connection => talk.handle_connection(edit connection),
+        talk.send_goodbye,
+      )
+    })
+  }
+
+  0
+}
 
 test "the store refuses a change that rewrites an event" {
   var before = State {}
@@ -41,6 +74,17 @@ test "the store lets a seat be filled, but refuses a change of name, key or wish
   expect not may_change(earlier, room_for_one("Cy", "a", :keep(:flute)), 0s)
   expect not may_change(earlier, room_for_one("Ann", "c", :keep(:flute)), 0s)
   expect not may_change(earlier, room_for_one("Ann", "a", :keep(:fiddle)), 0s)
+}
+
+test "the store lets a dream be added, but not lost or changed" {
+  who = each(Traveler.all)
+  var waited = samples.room_after(0, []), dreamed = copy waited, other = copy waited
+  waited.play(who, :wait)
+  dreamed.dream(who, 1)
+  other.dream(who, 2)
+  expect may_change(samples.room_after(0, []), dreamed, 0s)
+  expect not may_change(dreamed, waited, 0s)
+  expect not may_change(dreamed, other, 0s)
 }
 
 test "the store refuses to remove a game early, or to save one without its date" {

@@ -99,11 +99,11 @@ fn Session.respond(edit self, connection: listener.Connection, line: Str) -> Tex
       @key = key
       lobby.greeting(key)
     }
-    :play(deed) => {
+    :play(move) => {
       key = @key else fail Refusal.not_seated
       view = @shown else return lobby.invitation(key)
       offered = view.game.hour_to_play(view.who)
-      database.change(rules.no_caller(), (state, tx) => state.play(key, offered, deed, tx.now))
+      database.change(rules.no_caller(), (state, tx) => state.play(key, offered, move, tx.now))
       ""  // `next_line` tells how it went.
     }
     :show(topic) => {

@@ -2,6 +2,7 @@
 import unicode
 import unicode/wrapping
 import ./calendar { Hour, Time, day_of, hour_of, hours_per_week }
+import ./dreams { Dream }
 import ./history { Event }
 import ./keepsakes { Deed, Keepsake }
 import ./wishes { Wish }
@@ -37,10 +38,10 @@ pub fn fact(deed: Deed, partner: Str) -> Text {
   }
 }
 
-// The same as a story would tell it, to follow "I" or "You".
-pub fn story(event: Event, partner: Str) -> Text {
+// The same as a story would tell it, to follow "I" or "You". The dreams are the doer's.
+pub fn story(event: Event, partner: Str, dreamed: [Dream]) -> Text {
   match event.deed {
-    :wait => pastime(event)
+    :wait => pastime(event, dreamed)
     :handle(:find, keepsake) => "found the {keepsake.name} {hiding_place(keepsake)}"
     :handle(:mend, keepsake) => mending(keepsake)
     :handle(:use, keepsake) => using(keepsake)
@@ -48,9 +49,9 @@ pub fn story(event: Event, partner: Str) -> Text {
   }
 }
 
-// A line of the doer's diary, as their partner reads it.
-pub fn hint(event: Event) -> Text {
-  :handle(verb, keepsake) = event.deed else return "I {pastime(event)}."
+// A line of the doer's diary, as their partner reads it. Only a wait's line needs their dreams.
+pub fn hint(event: Event, dreamed: [Dream] = []) -> Text {
+  :handle(verb, keepsake) = event.deed else return "I {pastime(event, dreamed)}."
   thing = clue(keepsake, hour_of(event.time))
   match verb {
     :find => "I found {thing}, thick with dust."
@@ -96,7 +97,10 @@ table using(keepsake: Keepsake) -> Str {
   :camera    => "photographed our two chairs with the camera"
 }
 
-fn pastime(event: Event) -> Str { pastimes[event.time][Int(event.who)] }
+fn pastime(event: Event, dreamed: [Dream]) -> Str {
+  if dreamed.any(dream => dream.time == event.time) { return "dozed, and dreamed" }
+  pastimes[event.time][Int(event.who)]
+}
 
 // How each hour of the week goes by for each traveler, if they wait.
 const pastimes: [[Str; 2]; hours_per_week] = [
