@@ -1,6 +1,6 @@
 // Plays games with dreams over the server's connections, with the same deal each time.
 import tasks
-import server/scenarios { set_disk_fault, write_bytes }
+import server/scenarios { power_loss, set_disk_fault, start, write_bytes }
 import ./calendar { Pair }
 import ./state
 
@@ -119,5 +119,124 @@ test "when two connections to one seat dream in the same hour, one dream is spen
     replies = tasks.map([("ann", 1), ("ann too", 2)], ((name, wish)) => send(name, "dream {wish}"))
     expect replies.count(reply => reply.contains("The game moved on")) == 1
     expect send("ann", "dream 3") == "You dozed, and dreamed.\n> Monday evening. What do you do?\n"
+  })
+}
+
+// ## Arriving
+
+const no_pages = "You haven't reached a day that Ann lived first.\n"
+
+test "dreams arrive under the next turn's heading, and stay at the end of the diary" {
+  dreamed = "You dreamed that Ann used something made of walnut on Saturday.\n"
+    + "You dreamed that Ann ended the week with something that smelled of salt,\nmended.\n"
+  saturday = "\n=== Turn 2 of 7: Saturday ===\n{dreamed}> Saturday morning. What do you do?\n"
+  with_game(() => {
+    before = send("bo", "look\ndiary\nweek")
+    _ = send("ann", dreamy_day)
+    expect send("bo", "look\ndiary\nweek") == before
+    expect not send("bo", "wait\nwait\nlook\ndiary\nweek").contains("dream")
+
+    expect send("bo", "wait") == "You left the lamp burning.\n{saturday}"
+    expect send("bo", "look") == saturday
+    expect send("bo", "diary") == no_pages + dreamed
+    expect not send("ann", "look\ndiary").contains("dream")
+
+    (_, friday) = play_turn()
+    expect friday.contains("=== Turn 3 of 7: Friday ===") and not friday.contains("dream")
+    expect send("bo", "diary") == no_pages + dreamed
+    for (first, last) in [(3, 4), (5, 7)] {
+      idle(first, last)
+      diary = send("bo", "diary")
+      expect diary.starts_with("From Ann's diary") and diary.ends_with(".\"\n{dreamed}")
+    }
+  })
+}
+
+test "a dream on Thursday waits its turn, and arrives on Friday" {
+  with_game(() => {
+    idle(1, 3)
+    for name in ["bo", "ann"] { _ = send(name, "wait") }
+    _ = receive("bo")
+    for line in ["wait", "dream 2"] {
+      expect send("bo", line) == "You have to wait for your partner.\n"
+    }
+
+    _ = send("ann", "wait")
+    _ = receive("bo")
+    expect send("bo", "dream 2").starts_with("You dozed, and dreamed.\n")
+    _ = send("bo", "wait")
+    expect not send("ann", "look\ndiary\nweek").contains("dream")
+    expect send("ann", "wait").contains("""
+      === Turn 5 of 7: Friday ===
+      You dreamed that Bo gave you something marked with a moon, mended, on Sunday.
+      From Bo's diary for Friday:
+      """)
+  })
+}
+
+// Ann finds the flute on Monday morning, and Bo receives it on Friday evening. Plays up to her
+// Friday evening.
+fn owe_the_flute() {
+  _ = play_turn("find flute\nwait\nwait")
+  idle(2, 2)
+  _ = play_turn(bos: "wait\nwait\nreceive flute")
+  idle(4, 4)
+  _ = send("ann", "wait\nwait")
+}
+
+test "a dream breaks a handover that's owed, and one that deja vu stops never arrives" {
+  with_game(() => {
+    owe_the_flute()
+    expect send("ann", "dream 1") == """
+      Deja vu! You stop yourself just in time.
+      It would undo what Bo wrote about Friday evening:
+        "You put something that smelled of lavender into my hands."
+      The two of you have 2 warnings left.
+      Now you must give: "You put something that smelled of lavender into my hands."
+      > Friday evening. What do you do?
+
+      """
+    expect send("ann", "give flute").starts_with("You gave Bo the flute.\n")
+    expect not send("bo", "{idle_day}\ndiary").contains("dream")
+    idle(6, 7)
+    told = send("bo", "diary\nweek")
+    expect told.contains("=== ONE HISTORY ===") and not told.contains("dream")
+  })
+}
+
+test "a dream that causes a paradox never arrives, even as the last move of its turn" {
+  is_last_move = each(false, true)
+  with_game(() => {
+    owe_the_flute()
+    if is_last_move { _ = send("bo", idle_day) }
+    for _ in 0..3 { expect send("ann", "dream 1").starts_with("Deja vu!") }
+
+    ending = send("ann", "dream 1")
+    expect ending.starts_with("You dozed, and dreamed.\n")
+    for story in [ending, receive("bo")] {
+      expect story.contains("can't happen:\n  On Friday evening, Bo received the flute from Ann.\n")
+      expect story.replace("\n           ", " ").contains("That evening I dozed, and dreamed.")
+    }
+
+    expect not send("bo", "diary").contains("dream")
+  })
+}
+
+test "a dream outlasts a restart, before it arrives and after" {
+  saturday = "\n=== Turn 2 of 7: Saturday ===\n"
+    + "You dreamed that Ann gave you something marked with a rose, mended, on\nTuesday.\n"
+    + "> Saturday morning. What do you do?\n"
+  with_game(() => {
+    _ = send("ann", "wait\ndream 2")
+    power_loss()
+    start([])
+    _ = resume("ann again", :forward)
+    expect not resume("bo again", :backward).contains("You dreamed")
+    _ = send("ann again", "wait")
+    expect send("bo again", idle_day).ends_with(saturday)
+
+    power_loss()
+    start([])
+    expect resume("bo once more", :backward).ends_with(saturday)
   })
 }

@@ -64,6 +64,11 @@ pub fn Game.turns_finished(self) -> Int {
   min(@hours_lived(:forward), @hours_lived(:backward)) / hours_per_day
 }
 
+// The last turn in which anything has been recorded, from 1 to 7, or 0 in a new game.
+pub fn Game.last_turn_played(self) -> Int {
+  max(@hours_lived(:forward), @hours_lived(:backward)).ceil_div(hours_per_day)
+}
+
 // The hour that a traveler may write now, unless the game has ended.
 pub fn Game.hour_to_play(self, who: Traveler) -> Time? {
   claim if result is some(time) { @week.deed(time, who) is none }

@@ -31,6 +31,7 @@ pub fn scene(view: View) -> Text {
   turns = view.game.turns_finished()
   today = day_of(view.who.time_after(turns * hours_per_day))
   var text = "\n=== Turn {turns + 1} of {days_per_week}: {today.title} ===\n"
+  text.add(reminders.last_nights_dreams(view))
   if reminders.diary_page(view, today) is some(page) { text.add(page) }
   if view.game.now(view.who) is some(now) and day_of(now) == today {
     if meeting.seen_by(view.game, view.who) is some(seen) {

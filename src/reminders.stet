@@ -2,6 +2,7 @@
 // keepsakes and what they still have to arrange.
 import unicode
 import ./calendar { Day, Time, Traveler, hour_of }
+import ./dreams { Dream }
 import ./history { Event, History }
 import ./keepsakes { Keepsake }
 import ./meeting { Meeting }
@@ -29,7 +30,7 @@ pub fn keepsake_table(view: View) -> Text {
   unicode.format_table(rows, [])
 }
 
-// ## The partner's diary
+// ## The partner's diary and dreams
 
 // Returns none unless the partner lived that day first, and the reader has reached it.
 pub fn diary_page(view: View, day: Day) -> Text? {
@@ -46,12 +47,22 @@ pub fn diary_page(view: View, day: Day) -> Text? {
 }
 
 pub fn diary(view: View) -> Text {
-  pages = Day.all.filter_map(day => diary_page(view, day))
+  var pages = Day.all.filter_map(day => diary_page(view, day))
   if pages.is_empty() {
-    return "You haven't reached a day that {view.partner_name()} lived first.\n"
+    pages.push("You haven't reached a day that {view.partner_name()} lived first.\n")
   }
 
-  pages.join("")
+  pages.join("") + retell(view, view.arrived_dreams())
+}
+
+// The dreams that arrived as this turn began.
+pub fn last_nights_dreams(view: View) -> Text {
+  last_turn = view.game.turns_finished()
+  retell(view, view.arrived_dreams().filter(dream => dream.turn(view.who.partner()) == last_turn))
+}
+
+fn retell(view: View, arrived: [Dream]) -> Text {
+  arrived.map(dream => wording.dream(dream, view.partner_name())).join("")
 }
 
 // ## Pockets and loose ends

@@ -145,6 +145,13 @@ pub data View {
 
 pub fn View.partner_name(self) -> Str { @names.of(@who.partner()) }
 
+// The partner's dreams from the turns before this one. A paradox on a turn's last move finishes
+// that turn, but the next never begins.
+pub fn View.arrived_dreams(self) -> List<Dream> {
+  turn = if @ending is none { @game.turns_finished() + 1 } else { @game.last_turn_played() }
+  @dreams.of(@who.partner()).filter(dream => dream.turn(@who.partner()) < turn)
+}
+
 // Returns none until both seats are taken.
 pub fn Room.view(self, who: Traveler) -> View? {
   claim if result is some(view) { view.game == @game and view.ending == @game.ending() }

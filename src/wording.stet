@@ -62,6 +62,18 @@ pub fn hint(event: Event, dreamed: [Dream] = []) -> Text {
   }
 }
 
+// A dream, as the dreamer's partner is told it.
+pub fn dream(dreamed: Dream, dreamer: Str) -> Text {
+  thing = clue(dreamed.wish.keepsake(), hour_of(dreamed.time))
+  vision: Text = match dreamed.wish {
+    :use(_, day) => "used {thing} on {day.title}"
+    :give(_, day) => "gave you {thing}, mended, on {day.title}"
+    :keep(_) => "ended the week with {thing}, mended"
+  }
+
+  paragraph("You dreamed that {dreamer} {vision}.")
+}
+
 fn clue(keepsake: Keepsake, hour: Hour) -> Text {
   match hour {
     :morning => "something made of {keepsake.material}"
