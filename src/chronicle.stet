@@ -98,7 +98,8 @@ fn all_wishes(view: View) -> List<(Traveler, Wish)> {
 }
 
 fn wish_line(view: View, who: Traveler, wish: Wish) -> Text {
-  "{view.names.of(who)} wished {wording.wish(wish, view.names.of(who.partner()))}."
+  mark = wording.dream_mark(wish, view.dreams.of(who))
+  "{view.names.of(who)} wished {wording.wish(wish, view.names.of(who.partner()))}.{mark}"
 }
 
 table last_words(granted: Int) -> Str {

@@ -56,6 +56,10 @@ fn idle(first: Int, last: Int) {
   }
 }
 
+fn marked_lines(told: Str) -> List<Text> {
+  told.lines().filter(line => line.contains("(dreamed of)")).map(line => "{line}")
+}
+
 test "a dream spends an hour, which reads as one in the week, the diary and the final story" {
   monday = "Monday     I dozed, and dreamed. Later I watched the ferry come in. That\n"
     + "           evening I dozed, and dreamed.\n"
@@ -83,7 +87,24 @@ test "a dream spends an hour, which reads as one in the week, the diary and the 
     for story in [anns, bos] {
       expect story.contains(monday) and story.count("dozed, and dreamed") == 2
       expect story.contains("\n0 of 6 wishes came true.")
+      expect marked_lines(story) == [
+        "  [ ] Ann wished to use the camera on Saturday. (dreamed of)",
+        "  [ ] Ann wished to have the spyglass, mended, when Sunday ends. (dreamed of)",
+      ]
     }
+  })
+}
+
+test "the list of wishes is numbered, marks those dreamed of, and counts dreams until the end" {
+  list = "  1. to use the camera on Saturday (dreamed of)\n"
+    + "  2. to give Bo the fiddle, mended, on Tuesday\n"
+    + "  3. to have the spyglass, mended, when Sunday ends (dreamed of)\n"
+  with_game(() => {
+    _ = play_turn(dreamy_day)
+    expect send("ann", "wishes") == "Your wishes, which Bo can't see:\n{list}Dreams left: 0.\n"
+    expect send("bo", "wishes").ends_with("the flute, mended, when Sunday ends\nDreams left: 2.\n")
+    idle(2, 7)
+    expect send("ann", "wishes") == "Your wishes:\n{list}"
   })
 }
 
@@ -197,6 +218,7 @@ test "a dream breaks a handover that's owed, and one that deja vu stops never ar
 
       """
     expect send("ann", "give flute").starts_with("You gave Bo the flute.\n")
+    expect send("ann", "wishes").ends_with("Dreams left: 2.\n")
     expect not send("bo", "{idle_day}\ndiary").contains("dream")
     idle(6, 7)
     told = send("bo", "diary\nweek")
@@ -216,6 +238,7 @@ test "a dream that causes a paradox never arrives, even as the last move of its 
     for story in [ending, receive("bo")] {
       expect story.contains("can't happen:\n  On Friday evening, Bo received the flute from Ann.\n")
       expect story.replace("\n           ", " ").contains("That evening I dozed, and dreamed.")
+      expect marked_lines(story) == ["  Ann wished to use the camera on Saturday. (dreamed of)"]
     }
 
     expect not send("bo", "diary").contains("dream")
@@ -230,7 +253,7 @@ test "a dream outlasts a restart, before it arrives and after" {
     _ = send("ann", "wait\ndream 2")
     power_loss()
     start([])
-    _ = resume("ann again", :forward)
+    expect resume("ann again", :forward).contains("\nDreams left: 1.\n")
     expect not resume("bo again", :backward).contains("You dreamed")
     _ = send("ann again", "wait")
     expect send("bo again", idle_day).ends_with(saturday)

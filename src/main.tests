@@ -543,7 +543,7 @@ const turn_2_store = embed "../test/turn_2_store/"
 const turn_2_ann = "f81bcefe40-341e27ce4eaf51d1010ce5f27e2334b6"
 const turn_2_bo = "f81bcefe40-7a2565df3efe568f18f12b58b01364f5"
 
-test "a game that was saved in turn 2 resumes with its record and wishes" {
+test "a game that was saved in turn 2 resumes with its record and wishes, and two dreams each" {
   with_store(turn_2_store, () => {
     expect send("ann", "resume {turn_2_ann}").ends_with("> Tuesday afternoon. What do you do?\n")
     expect send("bo", "resume {turn_2_bo}").ends_with("> Saturday morning. What do you do?\n")
@@ -557,14 +557,21 @@ test "a game that was saved in turn 2 resumes with its record and wishes" {
       "           drawer of the writing desk. That evening I left the lamp burning.",
     ]
     expect send("ann", "wishes").lines()[1..] == [
-      "  to use the camera on Tuesday",
-      "  to give Bo the harmonica, mended, on Thursday",
-      "  to have the locket, mended, when Sunday ends",
+      "  1. to use the camera on Tuesday",
+      "  2. to give Bo the harmonica, mended, on Thursday",
+      "  3. to have the locket, mended, when Sunday ends",
+      "Dreams left: 2.",
     ]
     expect send("bo", "wishes").lines()[1..] == [
-      "  to use the harmonica on Saturday",
-      "  to give Ann the locket, mended, on Saturday",
-      "  to have the flute, mended, when Sunday ends",
+      "  1. to use the harmonica on Saturday",
+      "  2. to give Ann the locket, mended, on Saturday",
+      "  3. to have the flute, mended, when Sunday ends",
+      "Dreams left: 2.",
     ]
+
+    _ = send("ann", "dream 3\nwait")
+    expect send("bo", "wait\nwait\nwait").contains(
+      "Friday ===\nYou dreamed that Ann ended the week with something marked with a rose, mended.\n"
+    )
   })
 }

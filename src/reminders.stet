@@ -2,7 +2,7 @@
 // keepsakes and what they still have to arrange.
 import unicode
 import ./calendar { Day, Time, Traveler, hour_of }
-import ./dreams { Dream }
+import ./dreams { Dream, max_dreams }
 import ./history { Event, History }
 import ./keepsakes { Keepsake }
 import ./meeting { Meeting }
@@ -10,9 +10,14 @@ import ./rooms { View }
 import ./wording { paragraph }
 
 pub fn own_wishes(view: View) -> Text {
-  lines = view.wishes.map(wish => "  {wording.wish(wish, view.partner_name())}\n")
-  secrecy: Text = if view.ending is none { ", which {view.partner_name()} can't see" } else { "" }
-  "Your wishes{secrecy}:\n{lines.join("")}"
+  (partner, dreamed) = (view.partner_name(), view.dreams.of(view.who))
+  var list = ""
+  for at, wish in view.wishes {
+    list.add("  {at + 1}. {wording.wish(wish, partner)}{wording.dream_mark(wish, dreamed)}\n")
+  }
+
+  if view.ending is not none { return "Your wishes:\n{list}" }
+  "Your wishes, which {partner} can't see:\n{list}Dreams left: {max_dreams - dreamed.size}.\n"
 }
 
 pub fn wishes_due(view: View, today: Day) -> Text {

@@ -26,6 +26,11 @@ pub fn wish(wanted: Wish, partner: Str) -> Text {
   }
 }
 
+// What follows a wish in a list, given its owner's dreams.
+pub fn dream_mark(wanted: Wish, dreamed: [Dream]) -> Str {
+  if dreams.is_dreamed_of(wanted, dreamed) { " (dreamed of)" } else { "" }
+}
+
 // The bare fact of a deed, to follow its doer's name.
 pub fn fact(deed: Deed, partner: Str) -> Text {
   :handle(verb, keepsake) = deed else return "waited"
