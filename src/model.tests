@@ -116,3 +116,31 @@ fn is_mended(events: [Event], keepsake: Keepsake, now: Int) -> Bool {
   earlier.count(deed => deed == :handle(:mend, keepsake))
     > earlier.count(deed => deed == :handle(:use, keepsake))
 }
+
+// ## Dreams
+
+// `lived` is how many hours the dreamer had lived before it.
+pub data Dreamed { number: Int, lived: Int }
+
+// What a player who could wait is told if they dream instead, or none if they may.
+pub fn dream_refusal(earlier: [Dreamed], dream: Dreamed) -> Text? {
+  if dream.lived >= 18 { return "No night is left for a dream." }
+  if earlier.any(other => other.number == dream.number) { return "You've dreamed of that already." }
+  if earlier.size == 2 { "You have no dreams left." } else { none }
+}
+
+// What the partner is told of a dream, on one line.
+pub fn dream_words(dream: Dreamed, dreamer: Str, wished: [Wish]) -> Text {
+  (keepsake, form) = match wished[dream.number - 1] {
+    :use(keepsake, day) => (keepsake, "used CLUE on {day.title}")
+    :give(keepsake, day) => (keepsake, "gave you CLUE, mended, on {day.title}")
+    :keep(keepsake) => (keepsake, "ended the week with CLUE, mended")
+  }
+
+  clues = [
+    "something made of {keepsake.material}",
+    "something marked with a {keepsake.mark}",
+    "something that smelled of {keepsake.scent}",
+  ]
+  "You dreamed that {dreamer} {form.replace("CLUE", clues[dream.lived % 3])}."
+}

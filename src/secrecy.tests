@@ -12,12 +12,15 @@ with scenarios
 const codes: [Str] = ["real", "twin"]
 
 // Sends to the same seat of both games, and returns what each is told, less its own key.
-fn send(who: Traveler, lines: Str) -> List<Text> {
-  codes.map(code => {
-    key = key_to(code, who)
-    write_bytes(key, lines.replace("KEY", key), 1s).bytes().utf8_lossy().replace(key, "KEY")
-  })
+fn send(who: Traveler, lines: Str) -> List<Text> { codes.map(code => send_to(code, who, lines)) }
+
+fn send_to(code: Str, who: Traveler, lines: Str) -> Text {
+  key = key_to(code, who)
+  write_bytes(key, lines.replace("KEY", key), 1s).bytes().utf8_lossy().replace(key, "KEY")
 }
+
+const questions: Text =
+  Topic.all.map(topic => "{topic.name}\n").join("") + "help\nrules\nnew Cy\nfind teapot\n"
 
 fn are_alike(told: [Text]) -> Bool { told[0] == told[1] }
 
@@ -27,8 +30,6 @@ test "until the game is over, nothing that a player is sent depends on their par
   deal = wishes.deal(seed)
   others = wishes.deal(seed + 100).wishes.of(reader.partner())
   deals = [deal.wishes, Pair.from(reader, deal.wishes.of(reader), others)]
-  questions =
-    Topic.all.map(topic => "{topic.name}\n").join("") + "help\nrules\nnew Cy\nfind teapot\n"
 
   scenarios.run(
     () => serve_games(codes, deals),
@@ -50,6 +51,55 @@ test "until the game is over, nothing that a player is sent depends on their par
         replies = send(move.who, samples.line_for(move.deed) + "\n")
         told = if move.who == reader { replies } else { send(reader, "") }
         expect are_alike(told) == (mirror.ending() is none)
+      }
+    },
+  )
+}
+
+// Deals until none of a traveler's wishes is one of these.
+fn unlike(wished: [wishes.Wish], who: Traveler) -> List<wishes.Wish> {
+  var rng = random.new(0)
+  loop {
+    others = wishes.deal(u64(rng.below(1 << 30))).wishes.of(who)
+    if others.all(wish => not wished.has(wish)) { return others }
+  }
+}
+
+// The dreamer's other wishes differ in "twin", and in "waited" they all do, and there's no dream.
+test "a dream shows nothing until it arrives, and then nothing of the other wishes" {
+  set_time_limit(120s)
+  (dreamer, turn) = (each(Traveler.all), each(1..=6))
+  (reader, at) = (dreamer.partner(), turn % 3)
+  dream_time = dreamer.time_after((turn - 1) * 3 + turn / 2 % 3)
+  dealt = wishes.deal(u64(turn)).wishes
+  others = unlike(dealt.of(dreamer), dreamer)
+  var twins = copy others
+  twins[at] = dealt.of(dreamer)[at]
+
+  games: [Str] = ["real", "twin", "waited"]
+  deals = [dealt.of(dreamer), twins, others].map(own => Pair.from(dreamer, own, dealt.of(reader)))
+  scenarios.run(
+    () => serve_games(games, deals),
+    () => {
+      for game in games {
+        for who in Traveler.all { _ = send_to(game, who, "resume KEY\n") }
+      }
+
+      var mirror = Game()
+      loop {
+        move = samples.next_move(mirror, mirror.week)
+        mirror.play(move.who, :wait)
+        if mirror.ending() is not none { return }
+
+        is_dream = move.who == dreamer and move.time == dream_time
+        told = games.map(game => {
+          line: Text = if is_dream and game != "waited" { "dream {at + 1}\n" } else { "wait\n" }
+          reply = send_to(game, move.who, line)
+          (if move.who == reader { reply } else { "" }) + send_to(game, reader, questions)
+        })
+
+        expect told[0] == told[1]
+        expect (told[0] == told[2]) == (mirror.turns_finished() < turn)
       }
     },
   )

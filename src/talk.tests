@@ -1,10 +1,14 @@
+import random
+import ./calendar { Pair, Traveler }
+import ./model { Dreamed }
+import ./rooms { Room }
 import ./samples { view_of }
 import ./wishes
 
 // All that the partner of the named player can be shown in one game, word by word.
 fn words_shown(name: Str) -> List<Text> {
   deal = wishes.deal(1)
-  var room = rooms.Room(deal.wishes)
+  var room = Room(deal.wishes)
   room.sit(:forward, name, "a")
   room.sit(:backward, "Bo", "b")
 
@@ -25,4 +29,76 @@ fn words_shown(name: Str) -> List<Text> {
 test "every screen prints a name byte for byte as it was typed" {
   name = each("प्रिया", "น้ำ", "o’neil", "Anne-Marie", "Zoe\u{308}", "Zo\u{eb}")
   expect words_shown(name) == words_shown("Ann").map(word => word.replace("Ann", name))
+}
+
+// ## Games with dreams
+
+fn refusal_in(move: fn() fails Refusal) -> Text? {
+  move() catch refusal { return "{refusal.message}" }
+  none
+}
+
+// The dreams that a page tells of, each on one line.
+fn dreams_in(page: Str) -> List<Text> {
+  parts = page.replace("\n", " ").split_text("You dreamed that ").map(part => "{part}")
+  parts[1..].map(part => "You dreamed that {part.cut('.').0}.")
+}
+
+// Reads back all that a player is shown of the dreamer's dreams, in that turn.
+fn expect_dreams_as_in_model(room: Room, dreamer: Traveler, dreamed: [Dreamed], turn: Int) {
+  (own, partners) = (view_of(room, dreamer), view_of(room, dreamer.partner()))
+  name = own.names.of(dreamer)
+  arrived = dreamed.filter(dream => dream.lived / 3 + 2 <= turn)
+  fresh = dreamed.filter(dream => dream.lived / 3 + 2 == turn and own.ending is none)
+  for (topic, expected) in [(Topic.diary, arrived), (Topic.look, fresh)] {
+    expect dreams_in(show(partners, topic))
+      == expected.map(dream => model.dream_words(dream, name, own.wishes))
+  }
+
+  expect show(own, :wishes).lines()[1..4].map(line => line.ends_with(" (dreamed of)"))
+    == [1, 2, 3].map(number => dreamed.any(dream => dream.number == number))
+  expect show(own, :wishes).ends_with("Dreams left: {2 - dreamed.size}.\n") == (own.ending is none)
+}
+
+// How the game ended, and its score.
+fn outcome(room: Room) -> Text {
+  story = show(view_of(room, :forward), :week).replace(" (dreamed of)", "")
+  story.cut_text("=== The keepsakes ===").1 else panic("the game isn't over")
+}
+
+test "a game with dreams goes as one with waits does, and tells them as the model says" (
+  seed: u64,
+) {
+  set_time_limit(120s)
+  deal = wishes.deal(seed)
+  var rng = random.new(seed), room = samples.seated(deal.wishes), waited = copy room
+  var dreamed = Pair<List<Dreamed>> { forward: [], backward: [] }, turn = 1
+  dreaminess = 0.1 * F64(1 + rng.below(3))
+  while room.game.ending() is none {
+    move = samples.wayward_move(edit rng, room, deal.solution)
+    who = if rng.chance(0.1) { move.who.partner() } else { move.who }
+    if rng.chance(dreaminess) {
+      dream = Dreamed { number: 1 + rng.below(3), lived: room.game.hours_lived(who) }
+      var draft = copy waited
+      refusal =
+        refusal_in(() => draft.play(who, :wait)) else model.dream_refusal(dreamed.of(who), dream)
+      expect refusal_in(() => room.dream(who, dream.number)) == refusal
+      if refusal is none { waited = draft }
+      if waited.game.hours_lived(who) > dream.lived { dreamed.of(who).push(dream) }
+    } else {
+      expect refusal_in(() => room.play(who, move.deed))
+        == refusal_in(() => waited.play(who, move.deed))
+    }
+
+    expect room.game == waited.game
+    if room.game.ending() is none { turn = room.game.turns_finished() + 1 }
+    for dreamer in Traveler.all {
+      expect_dreams_as_in_model(room, dreamer, dreamed.of(dreamer), turn)
+    }
+  }
+
+  expect outcome(room) == outcome(waited)
+  story = show(view_of(room, :backward), :week)
+  count = dreamed.forward.size + dreamed.backward.size
+  expect story.count("dozed,") == count and story.count("(dreamed of)") == count
 }
