@@ -26,6 +26,7 @@ One partner starts on Monday and the other on Sunday. A turn is a day each, with
 | `use flute` | Needs it whole, and wears it out again. |
 | `give flute`, `receive flute` | The two halves of a handover, which must be in the same hour. |
 | `wait` | Lets the hour go by. |
+| `dream 1` | Spends the hour on your first wish, so that your partner can help. Likewise `dream 2` and `dream 3`. |
 
 Keepsakes follow the calendar. On a day that you reach first, you may record anything that could still be made true, so Bo can receive the flute on Friday before anyone has found it. When Ann reaches Friday, she has to make it so, and this is all that she's told:
 
@@ -42,6 +43,13 @@ Two keepsakes smell of lavender. Only on Thursday, which the partners live toget
 - A partner "is looking for" a keepsake when they don't have it, and their next recorded deed with it is to mend, use or give it.
 
 Nothing else is shown, not even when or how someone came by a keepsake. The Sunday partner may yet find a keepsake earlier in the week, and Thursday can't know that. So hands that look empty may turn out not to have been.
+
+Each player has three wishes, and none can come true without the partner. Your partner doesn't see yours until the game is over, except in dreams that have arrived. You have two dreams a game, each of a different wish, and none in turn 7. A dream arrives when the next turn begins, even if it was dreamed on Thursday:
+
+    === Turn 2 of 7: Saturday ===
+    You dreamed that Ann used something made of walnut on Saturday.
+
+The day is the wish's. The clue goes by the hour of the dream: the keepsake's material in the morning, its mark in the afternoon and its scent in the evening. `diary` keeps the dreams that have reached you, and `wishes` says how many you have left. A dream obliges nobody. For every other rule it's a `wait`, so it breaks a handover that's owed, and one that deja vu stops isn't spent.
 
 When a recorded event can no longer happen, the server names it as a paradox, and both lose. But the first three times that either would doom the week, *deja vu* warns them instead, and they choose again. A pair that finishes is scored on its six private wishes. Either way, the server prints the week from both points of view, and the history of every keepsake.
 
@@ -93,6 +101,7 @@ Paradoxes, the search and the scoring of wishes are also compared with the slow 
 | calendar, keepsakes, history | The week, what deeds do, and the record |
 | paradox, foresight, world | Which event can't happen, and whether the week can still be finished |
 | game, wishes, refusal | Turns, deja vu, endings, the deal, and reasons to refuse a line |
+| dreams | What a dream is, and when one is refused |
 | meeting | Who has and needs what on Thursday |
 | wording, reminders, narration, chronicle, manual | What players read |
 | names, rooms, state | What a player may be called, seats and keys, and the store |

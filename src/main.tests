@@ -201,6 +201,19 @@ test "each topic shows its own page, and none shows a deed that the partner has 
   })
 }
 
+test "a new player is told of dreams, and help and rules explain them" {
+  with_server(() => {
+    code = argument_of("join", send("ann", "new Ann"))
+    for first_screen in [send("bo", "join {code} Bo"), receive("ann")] {
+      expect first_screen.contains("you may dream of a wish")
+      expect first_screen.contains("\nDreams left: 2.\n")
+    }
+
+    expect send("ann", "help").contains("\n  dream 1|2|3 ")
+    expect send("ann", "rules").contains("dream 1, dream 2 or dream 3")
+  })
+}
+
 test "nothing can be played or shown without a seat and a partner" {
   with_server(() => {
     for line in ["wait", "look"] {

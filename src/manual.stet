@@ -19,11 +19,14 @@ pub const help = """
     give THING     hand it over. Your partner must receive it in the same hour
     receive THING  be handed it. Your partner must give it in the same hour
     wait           let the hour go by
+    dream 1|2|3    dream of that wish, so that your partner can help. Twice a
+                   game, and not in turn 7
   At any time
     look           today, and what you still have to arrange
-    wishes         your wishes
+    wishes         your wishes, and how many dreams you have left
     keepsakes      the things, and how to know them from a hint
-    diary          the pages of your partner's diary that you've reached
+    diary          the pages of your partner's diary that you've reached, and
+                   the dreams that have reached you
     week           the story so far
     rules, help, quit
 
@@ -44,6 +47,13 @@ pub const rules = """
   On a day that your partner reached first, their diary hints at what they
   recorded, and you have to make it so. Nothing else can change hands then, so
   ask for what you need by Thursday, the one day that you live together.
+
+  Your partner can't see your wishes, but twice a game you may spend an hour on
+  a dream of one: dream 1, dream 2 or dream 3. It reaches them when the next
+  turn begins, so turn 7 is too late. Like a diary, it only hints at the
+  keepsake: its material if you dream in the morning, its mark in the afternoon
+  and its scent in the evening. A dream obliges nobody. For every other rule
+  it's a wait, so it breaks a handover that you owe.
 
   If a recorded event can no longer happen, that's a paradox, and you both
   lose. But the first three times that either of you would doom the week, deja

@@ -21,6 +21,7 @@ pub fn opening(view: View) -> Text {
   "\nYour week starts on {view.who.first_day}, "
     + "and {view.partner_name()}'s on {view.who.partner().first_day}.\n"
     + "Each hour, you find, mend, use, give or receive a keepsake, or wait.\n"
+    + "Twice a game, you may dream of a wish instead, so that your partner can help.\n"
     + "If this is your first game, type rules.\n\n"
     + "{reminders.keepsake_table(view)}\n{reminders.own_wishes(view)}{warnings}{scene(view)}"
 }
