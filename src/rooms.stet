@@ -21,6 +21,8 @@ pub type Room {
   dreams: Pair<List<Dream>> = Pair { forward: [], backward: [] },  // each dreamer's, oldest first
   pub last_used: Moment = Moment.epoch(),
 }
+  // **Two dreams at most.**
+  claim @dreams.forward.size <= 2 and @dreams.backward.size <= 2
 
 pub Room is store.Row
 
@@ -109,7 +111,7 @@ pub spec fn Move.as_deed(self) -> Deed {
 
 pub fn Room.play(edit self, who: Traveler, deed: Deed) {
   claim if fails { identical(self, old self) }
-  claim @seats == old @seats
+  claim @seats == old @seats and @dreams == old @dreams
 
   // Once both are seated, a move does what the game's rules say.
   claim if (old self).free_seat() is not none {
@@ -123,6 +125,26 @@ pub fn Room.play(edit self, who: Traveler, deed: Deed) {
 }
 
 pub fn Room.dream(edit self, who: Traveler, number: WishNumber) {
+  claim if fails { identical(self, old self) }
+  claim @seats == old @seats
+
+  // **A dream is a wait,** as far as the game's record, deja vus and ending go.
+  claim if (old self).free_seat() is none
+      and (old @game).after_move(who, :wait) returns next
+      and (old self).allows(who, :dream(number)) {
+    succeeds and @game == next
+  } else {
+    fails
+  }
+
+  claim if succeeds { @has_dreams_after(old self, who, :dream(number)) }
+
+  // The harm that must never happen: a dream is spent, and it's out at once, or has no turn to
+  // arrive in.
+  claim every dream in @dreams.of(who)[(old @dreams).of(who).size..] {
+    (old @game).turns_finished() < dream.turn(who) < 7
+  }
+
   if @free_seat() is not none { fail Refusal.no_partner }
   dream = Dream { time: @game.hour_to_spend(who), wish: @wishes.of(who)[number - 1] }
   if dream.refusal(who, @dreams.of(who)) is some(refusal) { fail refusal }
@@ -130,6 +152,34 @@ pub fn Room.dream(edit self, who: Traveler, number: WishNumber) {
   @game.play(who, :wait)
   is_stopped_by_deja_vu = @game.week.deed(dream.time, who) is none
   if not is_stopped_by_deja_vu { @dreams.of(who).push(dream) }
+}
+
+// Whether the rules for dreams have nothing against a move.
+pub spec fn Room.allows(self, who: Traveler, move: Move) -> Bool {
+  wish = @wish_behind(who, move) else return true
+  @game.turns_finished() < 6
+    and @dreams.of(who).size < 2
+    and every dream in @dreams.of(who) { dream.wish != wish }
+}
+
+// Returns none unless the move is a dream.
+pub spec fn Room.wish_behind(self, who: Traveler, move: Move) -> Wish? {
+  if move is :dream(number) { @wishes.of(who).get(number - 1) } else { none }
+}
+
+// **True to the wish that was chosen.** An accepted move adds its own dream, unless deja vu stopped
+// it, and no other.
+pub spec fn Room.has_dreams_after(self, earlier: Room, who: Traveler, move: Move) -> Bool {
+  added: [Dream] = if earlier.wish_behind(who, move) is some(wish)
+      and earlier.game.hour_to_play(who) is some(time)
+      and @game.deja_vus.size == earlier.game.deja_vus.size {
+    [Dream { time, wish }]
+  } else {
+    []
+  }
+
+  @dreams.of(who) == earlier.dreams.of(who) + added
+    and @dreams.of(who.partner()) == earlier.dreams.of(who.partner())
 }
 
 // What one player's screen is made from.
@@ -167,6 +217,15 @@ pub fn Room.view(self, who: Traveler) -> View? {
     view.wishes == @wishes.of(who) and (view.partner_wishes is none) == (@game.ending() is none)
   }
 
+  // **A dream is private until its turn is over.**
+  claim if result is some(view) {
+    view.dreams.of(who) == @dreams.of(who)
+      and view.dreams.of(who.partner()) == @dreams_up_to(
+        who.partner(),
+        if view.ending is none { @game.turns_finished() } else { 7 },
+      )
+  }
+
   ending = @game.ending()
   partner_dreams = @dreams.of(who.partner()).filter(dream => {
     ending is not none or dream.turn(who.partner()) <= @game.turns_finished()
@@ -183,10 +242,17 @@ pub fn Room.view(self, who: Traveler) -> View? {
   }
 }
 
-// The rooms are the same, except perhaps for what the reader's partner wishes.
-pub spec fn Room.is_twin_of(self, other: Room, reader: Traveler) -> Bool {
+spec fn Room.dreams_up_to(self, dreamer: Traveler, turn: Int) -> [Dream] {
+  @dreams.of(dreamer).filter(dream => dream.turn(dreamer) <= turn)
+}
+
+// The rooms are the same, except perhaps for what the reader's partner wishes, and what they've
+// dreamed after that turn.
+pub spec fn Room.is_twin_of(self, other: Room, reader: Traveler, turn: Int) -> Bool {
   @seats == other.seats
     and @game == other.game
     and @last_used == other.last_used
     and @wishes.of(reader) == other.wishes.of(reader)
+    and @dreams.of(reader) == other.dreams.of(reader)
+    and @dreams_up_to(reader.partner(), turn) == other.dreams_up_to(reader.partner(), turn)
 }

@@ -168,12 +168,17 @@ pub fn State.play(edit self, key: Str, offered: Time?, move: Move, now: Moment) 
     }
   }
 
-  // With the right key, a partner and the right hour, it does just what the game's rules say.
+  // With the right key, a partner and the right hour, it does just what the game's rules say. To
+  // them a dream is a wait.
   claim if (old self).unlock(key) returns (earlier, who)
       and earlier.free_seat() is none
       and earlier.game.hour_to_play(who) == offered
-      and earlier.game.after_move(who, move.as_deed()) returns next {
-    succeeds and @rooms.row(rooms.code_of(key))?.game == next
+      and earlier.game.after_move(who, move.as_deed()) returns next
+      and earlier.allows(who, move) {
+    succeeds
+      and @rooms.row(rooms.code_of(key)) is some(later)
+      and later.game == next
+      and later.has_dreams_after(earlier, who, move)
   } else {
     fails
   }
