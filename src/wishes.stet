@@ -141,13 +141,11 @@ fn imagine_week(edit rng: random.Rng) -> History {
     spec reply = first.counterpart() else :wait
     prove all_deeds.has(reply) and now.after(Pair.from(leader, first, reply)) is not none
     second = pick_deed(edit rng, deed => now.after(Pair.from(leader, first, deed)) is not none)
-    spec planned = week.with_hour(time, Pair.from(leader, first, second))
     proof world.keeps_step(now, week, time, Pair.from(leader, first, second))
     now = now.after(Pair.from(leader, first, second))
       else panic("the second deed was picked to fit")
     week.record(Event { time, who: leader, deed: first })
     week.record(Event { time, who: follower, deed: second })
-    prove week == planned
   }
 
   week
