@@ -12,7 +12,8 @@ PORT = int(os.environ["PORT"])
 IDLE = ["wait"] * 3
 
 # Bo uses every keepsake before anyone has found one, which leaves the most to search.
-ANN = IDLE + [
+ANN = [
+    "dream 1", "wait", "dream 3",
     "find flute", "mend flute", "give flute",
     "find fiddle", "mend fiddle", "give fiddle",
     "find harmonica", "mend harmonica", "give harmonica",
@@ -70,6 +71,7 @@ async def second_half(resume, deeds):
     story = await player.play(deeds[9:], "wishes came true")
     assert "=== ONE HISTORY ===" in story, story
     assert story.count("ended the week with Bo, broken") == 6, story
+    assert story.count("(dreamed of)") == 2, story
 
 
 # With Ann idle, Bo can't afford to idle all Friday. The search tries 84,000 worlds to be sure.
@@ -78,8 +80,9 @@ async def longest_search():
     await asyncio.gather(ann.play(IDLE * 2, "Turn 3"), bo.play(BO[:6] + IDLE[:2], "evening"))
     bo = await Player().connect()
     await bo.say(resumes[1], "> Friday evening. What do you do?\n")
-    warning = await bo.say("wait", "> Friday evening. What do you do?\n")
-    assert warning.startswith("Deja vu!") and "too few hours" in warning, warning
+    for line in ("wait", "dream 1"):
+        warning = await bo.say(line, "> Friday evening. What do you do?\n")
+        assert warning.startswith("Deja vu!") and "too few hours" in warning, warning
     assert await bo.say("receive flute", "\n") == "You received the flute from Ann.\n"
 
 
