@@ -71,22 +71,29 @@ When a recorded event can no longer happen, the server names it as a paradox, an
 **Wishes**
 - Each player of a new game has a wish of each kind, and one complete, consistent week grants all six. The dealer draws weeks until one will do, and it isn't proved that it stops.
 - In a consistent week, a wish counts as granted exactly when the keepsake's history bears it out.
-- Until the game is over, the view that a player's screens are made from is the same whatever their partner wishes, and so is whether a move is refused, and why. This says nothing of timing, or of what a player might guess from their own wishes, which come from the same week.
+- Until the game is over, the view that a player's screens are made from is the same whatever their partner wishes, apart from the dreams that have arrived. It's also the same whether the partner has dreamed or waited in this turn. So is whether a deed, or the player's own dream, is refused, and why. This says nothing of timing, or of what a player might guess from their own wishes, which come from the same week.
+
+**Dreams**
+- A dream is accepted exactly when a wait would be, it isn't turn 7, the wish hasn't been dreamed of, and the player has had fewer than two. A refused one changes nothing.
+- An accepted dream does just what a wait does to the record, the deja vus and the ending.
+- Unless deja vu stops it, it's stored with its hour and the wish whose number was given. No other move adds a dream, and no player has more than two.
+- Until the game is over, the partner's view holds exactly the dreams of the turns that are finished. Which screens then show them, and in what words, is only tested.
 
 **Seats and stored games**
 - A key opens only a seat that holds its hash, and a newcomer can't take a seat that's filled. Starting or joining a game changes no other.
 - The store gives a free seat to whoever joins with its code, under the name that they gave, unless that's the same as their partner's. A join that it refuses changes nothing there. Which names are valid, and which count as the same, is only tested.
 - A stored move writes no deed but its own, for the seat that its key opens, in the hour that was offered. It leaves every other game alone. With the right key and hour, and a partner, it does just what the game's rules say. The server has no other way to make a move.
-- No change to the store alters a recorded event, or a seated player's name, key or wishes, or removes a game less than thirty days after its last change, or fills a game with two partners of the same name. These four are also checked on every save.
+- No change to the store alters a recorded event, or a seated player's name, key or wishes, or loses or alters a dream, or removes a game less than thirty days after its last change, or fills a game with two partners of the same name. These five are also checked on every save.
 
 The proofs take the store's tables and SHA-256 on trust. Most are about calls that return, so they don't rule out a panic, or a search that outruns a connection's limits. They stop at the view and the stored game: nothing that's printed is proved.
 
 ## What's only tested
 
-- That a connection uses its own key, and is sent its own view. For secret wishes, twin games are played over the server's connections, and all that one player is sent is compared byte for byte: screens, news, refusals and every topic.
+- That a connection uses its own key, and is sent its own view. For secret wishes, twin games are played over the server's connections, and all that one player is sent is compared byte for byte: screens, news, refusals and every topic. So are games in which the partner dreams, or waits instead.
+- When and how a dream is told, the marks on wishes, and the count of dreams left. Drawn games are compared with a slow model, and with the same games played with waits, down to the score.
 - That Thursday's screens show exactly what the rules above say, including what a partner is looking for. They're compared with a slow model.
 - Which names are valid, and that none is invisible or can control a terminal: every character is tried, and every short order of letters, marks, apostrophes and hyphens. Also which names count as the same, that screens print a name as typed, and that a refused one isn't a wrong code.
-- That games saved under the earlier rule for names can be resumed and finished. test/old_store is a data folder that the earlier server wrote.
+- That games saved under the earlier rule for names can be resumed and finished. test/old_store is a data folder that the earlier server wrote. Likewise test/turn_2_store has a game from before there were dreams, which resumes with two for each player.
 - Who mends which keepsake, the order of turns, and which reason a refusal gives.
 - All the text: hints, which diary pages are open, the paradox's name, and the final story with its score. The stories of drawn games are read back, and compared with their records.
 - The server: reading commands, that the key it hands out is random and leads back to its game, players who act at once, limits, the slowing of wrong invitation codes, removing old games, and that a move which was reported survives a crash or a power failure.
@@ -105,6 +112,6 @@ Paradoxes, the search and the scoring of wishes are also compared with the slow 
 | meeting | Who has and needs what on Thursday |
 | wording, reminders, narration, chronicle, manual | What players read |
 | names, rooms, state | What a player may be called, seats and keys, and the store |
-| secrecy, proofs/foresight | Proofs that wishes stay secret, and that the search is right |
+| secrecy, proofs/foresight | Proofs that wishes and dreams stay secret, and that the search is right |
 | commands, lobby, talk, main | The connection and the server |
 | model.tests, samples.tests | The slow model, and helpers for tests |
