@@ -1,7 +1,7 @@
 # Notes
 
 ## Open questions about the spec
-- **Does a dream arrive if the last move of its turn causes a paradox?** Taken as no, since the next turn never begins. So the partner's `diary` leaves it out, though the ending marks its wish.
+- **Should `status` count a dream of my partner's that hasn't arrived?** Taken as no. Its true count would tell me that they've dreamed in this turn, which rule 13 forbids. So if Bo dreams on Sunday, his own line says "1 dream left" at once, but Ann is told that he has 2 until turn 2 begins. To show the true count, rule 13 would need an exception.
 
 ## Rules that must always hold
 1. What I've recorded is never changed by a later turn, mine or my partner's.
@@ -19,6 +19,9 @@
 13. Until the game is over, nothing that my partner is sent depends on a wish that I haven't dreamed of, or on a dream that hasn't arrived.
 14. Every dream that arrives is true of the wish that I chose. I get two at most, and none is lost or changed, even by a restart.
 15. A game with dreams has the same deja vus, ending and score as that game with waits in their place.
+16. If a turn's last move causes a paradox, that turn's dreams don't arrive.
+17. `status` costs nothing and changes nothing, and my partner isn't told that I asked.
+18. The hour that `status` gives for me is the one in which my next deed will be recorded, unless I've finished the day.
 
 ## Other rules that a player would notice
 - Keepsakes follow the calendar, and both partners live each day from morning to evening. So the Sunday partner may use a thing first, and arrange to have had it afterward.
@@ -39,6 +42,8 @@
 - Dreams stand just under the heading of the turn in which they arrive, in the order dreamed, whenever its screen is shown. From then on, the partner's `diary` ends with them, oldest first.
 - A wish that's been dreamed of is marked "(dreamed of)" in its owner's list, and in either ending, whether or not the dream arrived. Until the game is over, the list ends with the number of dreams left.
 - A game that was saved before there were dreams has two for each player.
+- `status` isn't wrapped, and has my line before my partner's. It counts dreams even in turn 7, when they can't be used.
+- Without a seat or a partner, `status` gets what `look` gets. Once the game is over, it gets what a deed gets.
 - A deed is for the hour of the last prompt that the server wrote before reading it, and isn't recorded if the game has moved on from there. So a line that's sent ahead is played in the hour that follows, even on a new day.
 - A name begins with a letter. It may have combining marks, each after a letter or another mark, and an apostrophe (' or ’) or a hyphen between a letter or mark and a letter. It has at most 20 code points as typed, and is printed as typed.
 - A name has nothing that Unicode calls default ignorable. It also needs a letter other than the two blank hieroglyphs, U+13441 and U+13442, which are invisible without being default ignorable.
