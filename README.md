@@ -114,4 +114,4 @@ Paradoxes, the search and the scoring of wishes are also compared with the slow 
 | names, rooms, state | What a player may be called, seats and keys, and the store |
 | secrecy, proofs/foresight | Proofs that wishes and dreams stay secret, and that the search is right |
 | commands, lobby, talk, main | The connection and the server |
-| model.tests, samples.tests | The slow model, and helpers for tests |
+| model.tests, samples.tests, players.tests | The slow model, and helpers for tests |

@@ -1,60 +1,11 @@
 // Plays games with dreams over the server's connections, with the same deal each time.
 import tasks
-import server/scenarios { power_loss, set_disk_fault, start, write_bytes }
-import ./calendar { Pair }
-import ./state
+import server/scenarios { power_loss, set_disk_fault, start }
+import ./players { idle, idle_day, owe_the_flute, play_turn, receive, resume, send, with_game }
 
 with scenarios
 
-const deal = Pair<List<Wish>> {
-  forward: [:use(:camera, :saturday), :give(:fiddle, :tuesday), :keep(:spyglass)],
-  backward: [:use(:fiddle, :friday), :give(:spyglass, :sunday), :keep(:flute)],
-}
-
-// Sends lines on the named connection, which stays open, and returns what arrives.
-fn send(connection: Str, lines: Str) -> Text {
-  write_bytes(connection, "{lines}\n", 1s).bytes().utf8_lossy()
-}
-
-fn receive(connection: Str) -> Text { write_bytes(connection, "", 1s).bytes().utf8_lossy() }
-
-fn resume(connection: Str, who: Traveler) -> Text {
-  send(connection, "resume {state.key_to("game", who)}")
-}
-
-// Seats "ann" on Monday and "bo" on Sunday.
-fn with_game(scenario: fn()) {
-  scenarios.run(
-    () => state.serve_games(["game"], [deal]),
-    () => {
-      _ = resume("ann", :forward)
-      _ = resume("bo", :backward)
-      scenario()
-    },
-  )
-}
-
-const idle_day = "wait\nwait\nwait"
 const dreamy_day = "dream 1\nwait\ndream 3"
-
-// Plays a turn that isn't Thursday's, and returns what Ann and then Bo are told as it ends.
-fn play_turn(anns: Str = idle_day, bos: Str = idle_day) -> (Text, Text) {
-  _ = send("ann", anns)
-  told = send("bo", bos)
-  (receive("ann"), told)
-}
-
-// Both wait, from the start of the first of those turns to the end of the last.
-fn idle(first: Int, last: Int) {
-  for turn in first..=last {
-    if turn == 4 {
-      for name in ["bo", "ann", "ann", "bo", "bo", "ann"] { _ = send(name, "wait") }
-      _ = receive("bo")
-    } else {
-      _ = play_turn()
-    }
-  }
-}
 
 fn marked_lines(told: Str) -> List<Text> {
   told.lines().filter(line => line.contains("(dreamed of)")).map(line => "{line}")
@@ -193,16 +144,6 @@ test "a dream on Thursday waits its turn, and arrives on Friday" {
       From Bo's diary for Friday:
       """)
   })
-}
-
-// Ann finds the flute on Monday morning, and Bo receives it on Friday evening. Plays up to her
-// Friday evening.
-fn owe_the_flute() {
-  _ = play_turn("find flute\nwait\nwait")
-  idle(2, 2)
-  _ = play_turn(bos: "wait\nwait\nreceive flute")
-  idle(4, 4)
-  _ = send("ann", "wait\nwait")
 }
 
 test "a dream breaks a handover that's owed, and one that deja vu stops never arrives" {
