@@ -186,6 +186,17 @@ test "a dream that causes a paradox never arrives, even as the last move of its 
   })
 }
 
+test "if a turn's last move causes a paradox, the other player's dreams of that turn don't arrive" {
+  with_game(() => {
+    owe_the_flute()
+    expect send("bo", dreamy_day).count("You dozed, and dreamed.") == 2
+    for _ in 0..3 { expect send("ann", "wait").starts_with("Deja vu!") }
+
+    told = send("ann", "wait\nlook\ndiary")
+    expect told.contains("=== PARADOX ===") and not told.contains("You dreamed")
+  })
+}
+
 test "a dream outlasts a restart, before it arrives and after" {
   saturday = "\n=== Turn 2 of 7: Saturday ===\n"
     + "You dreamed that Ann gave you something marked with a rose, mended, on\nTuesday.\n"
