@@ -53,6 +53,15 @@ The day is the wish's. The clue goes by the hour of the dream: the keepsake's ma
 
 When a recorded event can no longer happen, the server names it as a paradox, and both lose. But the first three times that either would doom the week, *deja vu* warns them instead, and they choose again. A pair that finishes is scored on its six private wishes. Either way, the server prints the week from both points of view, and the history of every keepsake.
 
+`status` says where you both stand, at any time and at no cost. Your partner isn't told that you asked.
+
+    Turn 2 of 7.
+    You have come to Tuesday afternoon, and have 1 dream left.
+    Bo has finished Saturday, and has 2 dreams left.
+    The two of you have 3 warnings left.
+
+A player has come to the next hour that they haven't recorded, even on Thursday when the other has to lead it. A dream is secret until it arrives, so your partner's count goes down only then.
+
 ## What's proved
 
 **The record**

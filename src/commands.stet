@@ -7,7 +7,7 @@ import ./rooms { Move }
 
 pub type Command = enter(Entrance) | play(Move) | show(Topic) | help | rules | quit
 
-pub type Topic = look | wishes | keepsakes | diary | week
+pub type Topic = look | status | wishes | keepsakes | diary | week
 
 // The ways to get a seat.
 pub type Entrance = new(Name, Traveler) | join(code: Text, name: Name) | resume(key: Text)

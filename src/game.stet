@@ -1,6 +1,6 @@
 // One game: whose move it is, what a move does, and how it ends.
 import bytes { Bytes }
-import ./calendar { Instant, Time, Traveler, hours_per_day, hours_per_week }
+import ./calendar { Day, Instant, Time, Traveler, day_of, hours_per_day, hours_per_week }
 import ./foresight
 import ./history { Event, History }
 import ./keepsakes { Deed, Verb }
@@ -62,6 +62,19 @@ pub fn Game.now(self, who: Traveler) -> Time? { who.time_after(try Time.of(@hour
 // A turn is a day each, and neither traveler wakes until both have finished the turn before.
 pub fn Game.turns_finished(self) -> Int {
   min(@hours_lived(:forward), @hours_lived(:backward)) / hours_per_day
+}
+
+// The day that a traveler lives in this turn.
+pub fn Game.today(self, who: Traveler) -> Day {
+  require @turns_finished() < calendar.days_per_week
+
+  day_of(who.time_after(@turns_finished() * hours_per_day))
+}
+
+// The hour that a traveler has come to, or none if they've finished this turn's day.
+pub fn Game.hour_today(self, who: Traveler) -> Time? {
+  time = try @now(who)
+  if day_of(time) == @today(who) { time } else { none }
 }
 
 // The last turn in which anything has been recorded, from 1 to 7, or 0 in a new game.

@@ -23,6 +23,7 @@ pub const help = """
                    game, and not in turn 7
   At any time
     look           today, and what you still have to arrange
+    status         how far you've each come, and the dreams and warnings left
     wishes         your wishes, and how many dreams you have left
     keepsakes      the things, and how to know them from a hint
     diary          the pages of your partner's diary that you've reached, and

@@ -1,9 +1,10 @@
 // Tells a player where they are, and what has happened since they last looked.
-import ./calendar { Time, day_of, days_per_week, hours_per_day }
+import ./calendar { Time, Traveler, day_of, days_per_week }
 import ./chronicle
 import ./game { DejaVu }
 import ./history { Event }
 import ./meeting
+import ./refusal { Refusal }
 import ./reminders
 import ./rooms { View }
 import ./wording { paragraph }
@@ -30,11 +31,11 @@ pub fn scene(view: View) -> Text {
   if view.ending is some(ending) { return chronicle.tell(view, ending) }
 
   turns = view.game.turns_finished()
-  today = day_of(view.who.time_after(turns * hours_per_day))
+  today = view.game.today(view.who)
   var text = "\n=== Turn {turns + 1} of {days_per_week}: {today.title} ===\n"
   text.add(reminders.last_nights_dreams(view))
   if reminders.diary_page(view, today) is some(page) { text.add(page) }
-  if view.game.now(view.who) is some(now) and day_of(now) == today {
+  if view.game.hour_today(view.who) is some(now) {
     if meeting.seen_by(view.game, view.who) is some(seen) {
       text.add("This is the one day that you live together. You take turns to lead an hour.\n")
       text.add(reminders.both_pockets(view, seen))
@@ -65,6 +66,30 @@ pub fn news(before: View, view: View) -> Text {
   }
 
   if text.is_empty() and prompt(view) == prompt(before) { "" } else { text + prompt(view) }
+}
+
+// ## Where both players stand
+
+pub fn status(view: View) -> Text {
+  if view.ending is not none { return "{Refusal.game_over.message}\n" }
+
+  "Turn {view.game.turns_finished() + 1} of {days_per_week}.\n"
+    + progress(view, view.who)
+    + progress(view, view.who.partner())
+    + warnings_left(view.game.deja_vus_left())
+}
+
+fn progress(view: View, who: Traveler) -> Text {
+  (subject, has) = if who == view.who { ("You", "have") } else { (view.partner_name(), "has") }
+  place: Text = if view.game.hour_today(who) is some(time) {
+    "come to {wording.when(time)}"
+  } else {
+    "finished {view.game.today(who).title}"
+  }
+
+  left = view.dreams_left(who)
+  dreams: Text = if left == 0 { "no dreams" } else { left.with_noun("dream") }
+  "{subject} {has} {place}, and {has} {dreams} left.\n"
 }
 
 // ## Prompts

@@ -2,7 +2,7 @@
 // keepsakes and what they still have to arrange.
 import unicode
 import ./calendar { Day, Time, Traveler, hour_of }
-import ./dreams { Dream, max_dreams }
+import ./dreams { Dream }
 import ./history { Event, History }
 import ./keepsakes { Keepsake }
 import ./meeting { Meeting }
@@ -17,7 +17,7 @@ pub fn own_wishes(view: View) -> Text {
   }
 
   if view.ending is not none { return "Your wishes:\n{list}" }
-  "Your wishes, which {partner} can't see:\n{list}Dreams left: {max_dreams - dreamed.size}.\n"
+  "Your wishes, which {partner} can't see:\n{list}Dreams left: {view.dreams_left(view.who)}.\n"
 }
 
 pub fn wishes_due(view: View, today: Day) -> Text {

@@ -3,7 +3,7 @@ import codec
 import sha256
 import server/store
 import ./calendar { Pair, Traveler }
-import ./dreams { Dream, WishNumber }
+import ./dreams { Dream, WishNumber, max_dreams }
 import ./game { Ending, Game }
 import ./history { History }
 import ./keepsakes { Deed }
@@ -194,6 +194,9 @@ pub data View {
 }
 
 pub fn View.partner_name(self) -> Str { @names.of(@who.partner()) }
+
+// As far as the reader may know: a partner's dream is secret, and isn't counted, until it arrives.
+pub fn View.dreams_left(self, who: Traveler) -> Int { max_dreams - @dreams.of(who).size }
 
 // The partner's dreams from the turns before this one. A paradox on a turn's last move finishes
 // that turn, but the next never begins.

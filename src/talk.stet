@@ -119,6 +119,7 @@ fn Session.respond(edit self, connection: listener.Connection, line: Str) -> Tex
 fn show(view: View, topic: Topic) -> Text {
   match topic {
     :look => narration.scene(view)
+    :status => narration.status(view)
     :wishes => reminders.own_wishes(view)
     :keepsakes => reminders.keepsake_table(view)
     :diary => reminders.diary(view)
