@@ -1,6 +1,6 @@
 // A slow model of the rules, which shares only plain types with the code. It follows every way that
 // the unwritten hours could go.
-import ./calendar { Day, Traveler }
+import ./calendar { Day, Pair, Traveler }
 import ./history { Event }
 import ./keepsakes { Deed, Keepsake, Verb }
 import ./wishes { Wish }
@@ -143,4 +143,36 @@ pub fn dream_words(dream: Dreamed, dreamer: Str, wished: [Wish]) -> Text {
     "something that smelled of {keepsake.scent}",
   ]
   "You dreamed that {dreamer} {form.replace("CLUE", clues[dream.lived % 3])}."
+}
+
+// ## Status
+
+// The lines that Ann, who goes forward, or Bo is shown before the game is over.
+pub fn status(
+  events: [Event],
+  dreamed: Pair<List<Dreamed>>,
+  deja_vus: Int,
+  reader: Traveler,
+) -> List<Text> {
+  lived = Traveler.all.map(who => events.count(event => event.who == who))
+  turn = min(lived[0], lived[1]) / 3 + 1
+
+  var lines: List<Text> = ["Turn {turn} of 7."]
+  for who in [reader, reader.partner()] {
+    day = Day.all[if who is :forward { turn - 1 } else { 7 - turn }].title
+    places = ["morning", "afternoon", "evening"].map(hour => "come to {day} {hour}")
+    place = places.get(lived[Int(who)] - 3 * (turn - 1)) else "finished {day}"
+    known = dreamed.of(who).count(dream => who == reader or dream.lived / 3 + 1 < turn)
+    dreams = ["2 dreams", "1 dream", "no dreams"][known]
+    lines.push(
+      if who == reader {
+        "You have {place}, and have {dreams} left."
+      } else {
+        "{["Ann", "Bo"][Int(who)]} has {place}, and has {dreams} left."
+      }
+    )
+  }
+
+  warnings = ["3 warnings", "2 warnings", "1 warning", "no warnings"][deja_vus]
+  lines + ["The two of you have {warnings} left."]
 }

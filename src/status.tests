@@ -1,5 +1,6 @@
 // Asks for `status` over the server's connections.
-import server/scenarios { power_loss, start, stored_rows }
+import tasks
+import server/scenarios { power_loss, set_disk_fault, start, stored_rows }
 import ./players { idle, idle_day, owe_the_flute, play_turn, receive, resume, send, with_game }
 
 with scenarios
@@ -138,6 +139,28 @@ test "help lists status, which without a seat or a partner gets what look gets" 
     invitation = send("another ann", "status")
     expect invitation.starts_with("The week begins when") and greeting.ends_with(invitation)
     expect invitation == send("another ann", "look")
+  })
+}
+
+test "when both end the turn at once and ask, each is told of one moment, after their own deed" {
+  with_game(() => {
+    _ = play_turn("wait\nwait", "wait\nwait")
+    set_disk_fault(each(:ok, :slow(20ms)))
+    replies = simulate(only: [], () => tasks.map(["ann", "bo"], name => send(name, "wait\nstatus")))
+
+    days = [
+      ("Monday", "Tuesday", "Bo", "Sunday", "Saturday"),
+      ("Sunday", "Saturday", "Ann", "Monday", "Tuesday"),
+    ]
+    for at, (day, next_day, partner, their_day, their_next_day) in days {
+      first = "Turn 1 of 7.\nYou have finished {day}, and have 2 dreams left.\n"
+        + "{partner} has come to {their_day} evening,"
+      last = "Turn 2 of 7.\nYou have come to {next_day} morning, and have 2 dreams left.\n"
+        + "{partner} has come to {their_next_day} morning,"
+      expect replies[at].contains(first) or replies[at].contains(last)
+    }
+
+    expect replies.any(reply => reply.contains("\nTurn 2 of 7.\n"))
   })
 }
 

@@ -4,6 +4,7 @@ import ./model { Dreamed }
 import ./rooms { Room }
 import ./samples { view_of }
 import ./wishes
+import ./wording
 
 // All that the partner of the named player can be shown in one game, word by word.
 fn words_shown(name: Str) -> List<Text> {
@@ -101,4 +102,47 @@ test "a game with dreams goes as one with waits does, and tells them as the mode
   story = show(view_of(room, :backward), :week)
   count = dreamed.forward.size + dreamed.backward.size
   expect story.count("dozed,") == count and story.count("(dreamed of)") == count
+}
+
+// ## Status
+
+test "status says what the model does, and names the hour of the next deed" (seed: u64) {
+  set_time_limit(120s)
+  deal = wishes.deal(seed)
+  var rng = random.new(seed), room = samples.seated(deal.wishes)
+  var dreamed = Pair<List<Dreamed>> { forward: [], backward: [] }
+
+  // Each hour that a player has been told is theirs, since their last recorded deed.
+  var promised = Pair<List<Text>> { forward: [], backward: [] }
+  while room.game.ending() is none {
+    events = room.game.week.events()
+    for reader in Traveler.all {
+      lines = show(view_of(room, reader), :status).lines().map(line => "{line}")
+      expect lines == model.status(events, dreamed, room.game.deja_vus.size, reader)
+      if lines[1].strip_prefix("You have come to ") is some(rest) {
+        promised.of(reader).push_unique(rest.cut(',').0)
+      }
+    }
+
+    who = Traveler.all[rng.below(2)]
+    planned = deal.solution.deed(room.game.now(who) else continue, who) else :wait
+
+    // A dream may spoil the plan, whose later deeds are then refused. A wait gets past those.
+    deed = if rng.chance(0.1) { :wait } else { planned }
+    dream = Dreamed { number: 1 + rng.below(3), lived: events.count(event => event.who == who) }
+    is_dream = rng.chance(0.15)
+    _ = refusal_in(() => if is_dream {
+      room.dream(who, dream.number)
+    } else {
+      room.play(who, deed)
+    })
+
+    recorded = room.game.week.events().first_where(event => not events.has(event)) else continue
+    expect replace(edit promised.of(recorded.who), []) == [wording.when(recorded.time)]
+    if is_dream { dreamed.of(who).push(dream) }
+  }
+
+  for reader in Traveler.all {
+    expect show(view_of(room, reader), :status) == "The week is over. Type week to read it again.\n"
+  }
 }

@@ -83,6 +83,12 @@ async def longest_search():
     for line in ("wait", "dream 1"):
         warning = await bo.say(line, "> Friday evening. What do you do?\n")
         assert warning.startswith("Deja vu!") and "too few hours" in warning, warning
+    assert await bo.say("status", " warning left.\n") == (
+        "Turn 3 of 7.\n"
+        "You have come to Friday evening, and have 2 dreams left.\n"
+        "Ann has come to Wednesday morning, and has 2 dreams left.\n"
+        "The two of you have 1 warning left.\n"
+    )
     assert await bo.say("receive flute", "\n") == "You received the flute from Ann.\n"
 
 
