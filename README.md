@@ -88,6 +88,10 @@ A player has come to the next hour that they haven't recorded, even on Thursday 
 - Unless deja vu stops it, it's stored with its hour and the wish whose number was given. No other move adds a dream, and no player has more than two.
 - Until the game is over, the partner's view holds exactly the dreams of the turns that are finished. Which screens then show them, and in what words, is only tested.
 
+**Status**
+- The hour that `status` is made from is the first that the player hasn't recorded. Whoever moves, it stays the same until their next deed is recorded, and that deed is recorded in it.
+- A player counts as having finished the day exactly when all of its hours are recorded, and never while they have an hour to play. Which day is this turn's is only tested.
+
 **Seats and stored games**
 - A key opens only a seat that holds its hash, and a newcomer can't take a seat that's filled. Starting or joining a game changes no other.
 - The store gives a free seat to whoever joins with its code, under the name that they gave, unless that's the same as their partner's. A join that it refuses changes nothing there. Which names are valid, and which count as the same, is only tested.
@@ -100,6 +104,7 @@ The proofs take the store's tables and SHA-256 on trust. Most are about calls th
 
 - That a connection uses its own key, and is sent its own view. For secret wishes, twin games are played over the server's connections, and all that one player is sent is compared byte for byte: screens, news, refusals and every topic. So are games in which the partner dreams, or waits instead.
 - When and how a dream is told, the marks on wishes, and the count of dreams left. Drawn games are compared with a slow model, and with the same games played with waits, down to the score.
+- That `status` changes nothing and isn't told to the partner, and the four lines that it prints, which are compared with a slow model. That a turn's dreams don't arrive if its last move causes a paradox.
 - That Thursday's screens show exactly what the rules above say, including what a partner is looking for. They're compared with a slow model.
 - Which names are valid, and that none is invisible or can control a terminal: every character is tried, and every short order of letters, marks, apostrophes and hyphens. Also which names count as the same, that screens print a name as typed, and that a refused one isn't a wrong code.
 - That games saved under the earlier rule for names can be resumed and finished. test/old_store is a data folder that the earlier server wrote. Likewise test/turn_2_store has a game from before there were dreams, which resumes with two for each player.

@@ -73,6 +73,16 @@ pub fn Game.today(self, who: Traveler) -> Day {
 
 // The hour that a traveler has come to, or none if they've finished this turn's day.
 pub fn Game.hour_today(self, who: Traveler) -> Time? {
+  claim if result is some(time) {
+    @week.deed(time, who) is none and @has_lived(who, who.hours_before(time))
+  }
+
+  claim if @turns_finished() < 7 {
+    (result is none) == every time: Time {
+      if day_of(time) == @today(who) { @week.deed(time, who) is not none }
+    }
+  }
+
   time = try @now(who)
   if day_of(time) == @today(who) { time } else { none }
 }
@@ -182,6 +192,20 @@ pub spec fn Game.after_move(self, who: Traveler, deed: Deed) -> Game fails Refus
   var game = self
   game.play(who, deed)
   game
+}
+
+// **The hour that I've come to is the hour of my next deed.** Whoever moves, either my deed is
+// recorded in that hour and no other, or nothing of mine is and I've still come to it.
+pub proof fn next_deed_is_in_hour_today(game: Game, who: Traveler, mover: Traveler, deed: Deed) {
+  claim if game.hour_today(who) is some(told) and game.after_move(mover, deed) returns next {
+    is_recorded = mover == who and next.week.deed(told, who) == deed
+    (is_recorded or next.hour_today(who) == told) and every time: Time {
+      time == told or next.week.deed(time, who) == game.week.deed(time, who)
+    }
+  }
+
+  // Nobody is told that they've finished the day while they have an hour to play.
+  claim game.hour_to_play(who) is none or game.hour_today(who) == game.hour_to_play(who)
 }
 
 // What a move would record, or none if the game is over or it isn't that traveler's move.
