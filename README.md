@@ -64,15 +64,17 @@ A player has come to the next hour that they haven't recorded, even on Thursday 
 
 ## What's proved
 
+The proofs are about the game as it's stored, and each player's *view*: the facts that their screens are made from. Reading commands and printing screens are only tested.
+
 **The record**
 - An hour's deeds can do to a keepsake just what the table above says, for all six. The other proofs rest on that.
 - A move never changes a recorded event. It writes nothing but the mover's own deed in the hour that they've come to, and a refused move changes nothing.
 - If a game ends without a paradox, every hour is written, and every event happens when the week is played through from Monday.
 - In such a week no keepsake is in two places: going by each partner's own deeds, they never both have it at once, and both accounts agree with the keepsake's history.
-- In the two lists that a Thursday screen's hands are printed from, no keepsake is with both partners, and each that either has recorded a deed with before that moment is with one of them. However the week is then finished without a paradox, whoever is listed with a keepsake had it at that moment.
+- On Thursday, no keepsake is counted as in both partners' hands, and any that has a deed recorded earlier in the week is in someone's. If the week is then finished without a paradox, they really had it at that moment.
 
 **Paradoxes and deja vu**
-- A game ends in a paradox exactly when a recorded event can't happen however the unwritten hours are filled, short of undoing something that was done to its keepsake earlier in the week. The ending holds the first such event. A week that could still be made consistent is never lost.
+- A game ends in a paradox exactly when a recorded event can't happen. That means that no way of filling the unwritten hours allows both it and all that's done to its keepsake before it. The paradox is the earliest such event in the calendar. A week that could still be made consistent is never lost.
 - In a player's own hour, a deed that can be done is accepted. One that can't is refused, unless it counts as breaking a handover that's owed.
 - While a deja vu is left, an accepted deed costs one exactly when the week could no longer be finished with it. Otherwise it's recorded. So a pair who follow any consistent plan are never refused a deed in its hour, and never warned.
 - Until the game ends, one partner can always move. No move causes a paradox while a deja vu is left.
@@ -80,25 +82,30 @@ A player has come to the next hour that they haven't recorded, even on Thursday 
 **Wishes**
 - Each player of a new game has a wish of each kind, and one complete, consistent week grants all six. The dealer draws weeks until one will do, and it isn't proved that it stops.
 - In a consistent week, a wish counts as granted exactly when the keepsake's history bears it out.
-- Until the game is over, the view that a player's screens are made from is the same whatever their partner wishes, apart from the dreams that have arrived. It's also the same whether the partner has dreamed or waited in this turn. So is whether a deed, or the player's own dream, is refused, and why. This says nothing of timing, or of what a player might guess from their own wishes, which come from the same week.
+- Until the game is over, a player's view tells them nothing of their partner's wishes, except in dreams that have arrived. It doesn't tell them whether the partner has dreamed or waited in this turn. Nor does a refusal of their own deed or dream. They might still guess something from timing, or from their own wishes, which are dealt from the same week.
 
 **Dreams**
 - A dream is accepted exactly when a wait would be, it isn't turn 7, the wish hasn't been dreamed of, and the player has had fewer than two. A refused one changes nothing.
 - An accepted dream does just what a wait does to the record, the deja vus and the ending.
 - Unless deja vu stops it, it's stored with its hour and the wish whose number was given. No other move adds a dream, and no player has more than two.
-- Until the game is over, the partner's view holds exactly the dreams of the turns that are finished. Which screens then show them, and in what words, is only tested.
+- A dream arrives when the next turn begins. It's proved that it isn't in the partner's view any sooner, unless the game is over. That it comes no later is only tested.
 
 **Status**
-- The hour that `status` is made from is the first that the player hasn't recorded. Whoever moves, it stays the same until their next deed is recorded, and that deed is recorded in it.
+- The hour that a player has come to is the first that they haven't recorded. Their next deed is recorded in that hour, whatever their partner does meanwhile.
 - A player counts as having finished the day exactly when all of its hours are recorded, and never while they have an hour to play. Which day is this turn's is only tested.
 
 **Seats and stored games**
-- A key opens only a seat that holds its hash, and a newcomer can't take a seat that's filled. Starting or joining a game changes no other.
-- The store gives a free seat to whoever joins with its code, under the name that they gave, unless that's the same as their partner's. A join that it refuses changes nothing there. Which names are valid, and which count as the same, is only tested.
-- A stored move writes no deed but its own, for the seat that its key opens, in the hour that was offered. It leaves every other game alone. With the right key and hour, and a partner, it does just what the game's rules say. The server has no other way to make a move.
-- No change to the store alters a recorded event, or a seated player's name, key or wishes, or loses or alters a dream, or removes a game less than thirty days after its last change, or fills a game with two partners of the same name. These five are also checked on every save.
+- A key opens only the seat that it was made for, and a newcomer can't take a seat that's filled. Starting or joining a game changes no other.
+- Whoever joins with a game's code gets its free seat, under the name that they gave, unless that's their partner's name. A refused join changes no game. Which names are valid, which count as the same, and when too many wrong codes hold up a join, is only tested.
+- A move is saved only for the player whose key it came with, in the hour that they were asked about, and leaves every other game alone. Once both are seated, such a move does just what the game's rules say. The server has no other way to make a move.
+- Five rules hold for every change to the store, and are also checked on every save:
+  - A recorded event is never changed.
+  - A seated player keeps their name, key and wishes.
+  - A dream is never lost or changed.
+  - A game is kept for at least thirty days after its last change.
+  - Nobody joins a partner of the same name.
 
-The proofs take the store's tables and SHA-256 on trust. Most are about calls that return, so they don't rule out a panic, or a search that outruns a connection's limits. They stop at the view and the stored game: nothing that's printed is proved.
+The proofs take the store's tables and SHA-256 on trust. Most are about calls that return, so they don't rule out a panic, or a search that outruns a connection's limits.
 
 ## What's only tested
 
