@@ -34,3 +34,34 @@ I saw each of these on the built server.
 - Twenty pairs of names in several scripts, invalid UTF-8, lines of 255 to 257 bytes, and the limit on new games. The longest search known took a tenth of a second.
 - A store that was cut short, emptied, removed, damaged, replaced while in use, reached through a link, or opened by two servers. Each time the server kept every move, refused to start, or logged that it had dropped a torn end.
 - Not tried: the timeouts, removal after 30 days, a full server, and the slowing of wrong codes, which needs a public address.
+
+## 2027-01-08, a second review, at bab1752
+
+One more small bug, which shows only once a game is lost. I found none in the rules or in saving. The bug above is still there.
+
+### Bug: after a paradox on a turn's last move, `diary` opens a day that was never reached
+
+Ann starts on Monday and Bo on Sunday, and every hour that isn't mentioned is a `wait`. On Thursday, Bo types `find locket` in the morning and `give locket` in the evening. That evening Ann types `wait` four times, and the fourth causes a paradox. Each then types `diary`.
+
+- **The right answer** is "You haven't reached a day that Bo lived first.", and likewise for Bo. `help` says that `diary` has the pages "that you've reached", and the game ended on Thursday. Rule 16 treats the next turn as never having begun.
+- **The server** gives Ann "From Bo's diary for Friday:", and Bo "From Ann's diary for Wednesday:", each with its three lines. Ann gets the right answer if the paradox comes on Thursday afternoon.
+
+No secret is lost, since the final story has already told those days.
+
+### For the owner to decide
+
+I saw each of these on the built server.
+
+1. **Should `look` list what I still have to do while I wait?** `help` says that it shows "what you still have to arrange", "At any time". Bo types `receive flute` on Sunday morning and finishes the day. His `look` is then only the heading and "(Waiting for Ann.)". NOTES.md says that hands are hidden while waiting on Thursday, but nothing of the list or of the other days.
+2. **Should the list say that my partner has to mend a keepsake?** This widens question 1 above. Bo types `use flute` on Sunday morning. On Saturday morning his whole list is "find or receive the flute before Sunday morning", but `find flute` costs a deja vu, since there's no time for Ann to mend it and hand it back. Every wish to use a keepsake is for one that only the partner can mend.
+3. **Should players be told that a game lasts 30 days?** `help`, `rules` and the greeting don't mention it. When a game is removed, a player who is connected gets only "No game here has that code or key.", as for a mistyped key.
+4. **Should expired games be removed sooner?** NOTES.md says 30 days. But none goes in a server's first hour, and then only 10,000 went. Started on 100,000 games that were all 31 days old, it answered `new Ann` with "This server has no room for another game.", and had room an hour later.
+
+### What I tried
+
+- 1,684 random games on the built server, against a new model with its own search: 357 paradoxes and 1,327 finished weeks. It checked 20,399 of Thursday's screens, each refusal's reason, each deja vu (108 were for too few hours), the diary's clues, and where each keepsake ended up. In finished weeks, every "You have" was true, and every task on a list had been needed.
+- A full server of 100,000 games, which refused the next, restarted in under a second, and lost none of 6,000 games played beside 8,000 idle players. No `new` took a tenth of a second. Also `new` from 90,000 addresses.
+- Removal, by running the built server for an hour on a store that a scratch build had backdated. Games with a fresh move stayed, even across a kill.
+- The timeouts of five and ten minutes, in real time. Writes that fail as on a full disk: the player was warned, and play went on once there was room.
+- A client that never reads, one address that holds every connection, and lines with a byte order mark, telnet's codes, odd spaces or odd endings.
+- Not tried: the timeout of two hours, and the slowing of wrong codes, which needs a public address. The project's tests simulate both.
