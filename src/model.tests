@@ -71,6 +71,20 @@ fn Thing.after(self, who: Traveler, deed: Deed) -> Thing {
   }
 }
 
+// Whether someone could do just these things to a keepsake, in this order, if their partner had all
+// the time that they needed. Two hours before a handover are enough to find or use it, and mend it.
+pub fn could_do_in_order(who: Traveler, keepsake: Keepsake, verbs: [Verb]) -> Bool {
+  var events = List<Event>()
+  for verb in verbs {
+    pause: List<Deed> = if verb is :receive { [:wait, :wait] } else { [] }
+    for deed in pause + [:handle(verb, keepsake)] {
+      events.push(Event { time: events.size, who, deed })
+    }
+  }
+
+  first_dead_end(events, [keepsake]) is none
+}
+
 // ## Thursday
 
 // Whether a partner is shown with a keepsake as that hour begins.

@@ -1,6 +1,12 @@
 // Reads the list of what a player still has to do, from their screen.
 import server/scenarios
+import ./calendar { Time, Traveler }
+import ./keepsakes { Deed, Keepsake, Verb }
+import ./model
+import ./narration
 import ./players { play_turn, send, with_game }
+import ./rooms { Room }
+import ./samples { room_after, view_of }
 
 with scenarios
 
@@ -48,4 +54,64 @@ test "a keepsake to give, or one that the player can mend, may be found or recei
       "mend the locket before Sunday afternoon",
     ]
   })
+}
+
+// ## Following the list
+
+fn tasks_of(room: Room, who: Traveler) -> List<Text> {
+  tasks_in(narration.scene(view_of(room, who)))
+}
+
+// Any one of the verbs does it.
+data Task { verbs: List<Verb>, deadline: Time }
+
+fn read_task(line: Str) -> Task {
+  [.., day, hour] = line.words().list() else panic("no deadline")
+  Task {
+    verbs: line.words().filter_map(word => Verb.from_name(word)),
+    deadline: samples.event("{day.lower_ascii()} {hour} backward: wait").time,
+  }
+}
+
+// What Bo will have done with a keepsake, by the calendar, if he does just what his list says. He
+// takes its first choice or its last, but knows not to look for a thing that he's had before.
+fn after_following(room: Room, keepsake: Keepsake, takes_first: Bool) -> List<Verb> {
+  listed = tasks_of(room, :backward).map(line => read_task(line))
+  var done = List<Verb>()
+  for time in 0..calendar.hours_per_week {
+    for task in listed.filter(task => task.deadline == time) {
+      done.push(task.verbs[if takes_first and done.is_empty() { 0 } else { task.verbs.size - 1 }])
+    }
+
+    if room.game.week.verb(time, :backward, keepsake) is some(verb) { done.push(verb) }
+  }
+
+  done
+}
+
+// Every way for Bo to spend an hour on that keepsake, or to wait, without a deja vu.
+fn safe_hours(room: Room, keepsake: Keepsake) -> List<Room> {
+  deeds = Verb.all.map(verb => Deed.handle(verb, keepsake)) + [:wait]
+  deeds.filter_map(deed => {
+    var next = copy room
+    next.play(:backward, deed) catch _ { return none }
+    while next.game.hour_to_play(:backward) is none { next.play(:forward, :wait) }
+    if next.game.deja_vus.is_empty() { next } else { none }
+  })
+}
+
+// Only the Sunday partner records a deed before those that lead up to it.
+test "whatever Bo does with a keepsake for two days, doing what's listed makes his story hold" {
+  set_time_limit(120s)
+  keepsake = each(Keepsake.locket, Keepsake.flute)
+  var reached: List<Room> = [room_after(0, [])]
+  for _ in 0..6 {
+    reached = reached.flat_map(room => safe_hours(room, keepsake))
+    stories = reached.flat_map(
+      room => [true, false].map(takes_first => after_following(room, keepsake, takes_first))
+    )
+    expect stories.filter(done => not model.could_do_in_order(:backward, keepsake, done)) == []
+  }
+
+  expect reached.size > 100
 }
