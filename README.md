@@ -44,6 +44,18 @@ Two keepsakes smell of lavender. Only on Thursday, which the partners live toget
 
 Nothing else is shown, not even when or how someone came by a keepsake. The Sunday partner may yet find a keepsake earlier in the week, and Thursday can't know that. So hands that look empty may turn out not to have been.
 
+`look` lists what you still have to do for your own story to hold, in the order of the deadlines:
+
+| Your deed | Is listed, until an earlier deed of yours explains it, as |
+|-|-|
+| Using a keepsake that you don't have, and that only your partner can mend | receive the flute from Ann, mended, before Sunday morning |
+| Any other mending, using or giving of one that you don't have | find or receive the locket before Sunday morning |
+| Using one that you can mend, and haven't mended since you last used it | mend the locket before Sunday morning |
+| Mending one, when your deed with it just before, by the calendar, is a mend too | use the locket before Sunday morning |
+| Receiving one that you have already | give away the locket before Sunday morning |
+
+The list goes by your own deeds alone. It doesn't foresee what your partner must do with a keepsake, or whether they have time, and it leaves out the handovers that they've recorded. So you can follow it and still meet a deja vu.
+
 Each player has three wishes, and none can come true without the partner. Your partner doesn't see yours until the game is over, except in dreams that have arrived. You have two dreams a game, each of a different wish, and none in turn 7. A dream arrives when the next turn begins, even if it was dreamed on Thursday:
 
     === Turn 2 of 7: Saturday ===
@@ -113,6 +125,7 @@ The proofs take the store's tables and SHA-256 on trust. Most are about calls th
 - When and how a dream is told, the marks on wishes, and the count of dreams left. Drawn games are compared with a slow model, and with the same games played with waits, down to the score.
 - That `status` changes nothing and isn't told to the partner, and the four lines that it prints, which are compared with a slow model. That a turn's dreams don't arrive if its last move causes a paradox.
 - That Thursday's screens show exactly what the rules above say, including what a partner is looking for. They're compared with a slow model.
+- That the list of tasks leaves nothing out. For all that the Sunday partner can do with one keepsake in two days, doing what's listed gives a story that the slow model allows, if the partner has time to help.
 - Which names are valid, and that none is invisible or can control a terminal: every character is tried, and every short order of letters, marks, apostrophes and hyphens. Also which names count as the same, that screens print a name as typed, and that a refused one isn't a wrong code.
 - That games saved under the earlier rule for names can be resumed and finished. test/old_store is a data folder that the earlier server wrote. Likewise test/turn_2_store has a game from before there were dreams, which resumes with two for each player.
 - Who mends which keepsake, the order of turns, and which reason a refusal gives.

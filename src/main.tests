@@ -167,7 +167,7 @@ test "Thursday shows where a gift is as it opens, on look, and after a restart" 
     for_ann = "{heading}Bo shows you the flute.\n(Waiting for Bo.)\n"
     for_bo = "{heading}Ann shows you two empty hands.\nYou have the flute.\n"
       + "For your own story to hold, you still have to:\n"
-      + "  find or receive the flute before Sunday morning\n"
+      + "  receive the flute from Ann, mended, before Sunday morning\n"
       + "> Thursday morning. What do you do?\n"
 
     _ = send("ann", "wait")

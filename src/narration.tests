@@ -123,7 +123,8 @@ test "a gift is in the hands of a partner who has yet to record receiving it" {
   room = room_after(3, gift + ["sunday morning backward: use flute"])
   expect hands(room, :forward) == ["Bo shows you the flute."]
   expect hands(room, :backward) == ["Ann shows you two empty hands.", "You have the flute."]
-  expect look(room, :backward).contains("\n  find or receive the flute before Sunday morning\n")
+  expect look(room, :backward)
+    .contains("\n  receive the flute from Ann, mended, before Sunday morning\n")
 }
 
 test "a gift that's handed back on Thursday moves as each reader passes that hour" {

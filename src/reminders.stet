@@ -4,7 +4,7 @@ import unicode
 import ./calendar { Day, Time, Traveler, hour_of }
 import ./dreams { Dream }
 import ./history { Event, History }
-import ./keepsakes { Keepsake }
+import ./keepsakes { Keepsake, Verb }
 import ./meeting { Meeting }
 import ./rooms { View }
 import ./wording { paragraph }
@@ -76,36 +76,56 @@ fn retell(view: View, arrived: [Dream]) -> Text {
 // explain.
 data LooseEnd { need: Need, keepsake: Keepsake, deadline: Time }
 
-table Need  | task: Str {
-  get       | "find or receive"
-  mend      | "mend"
-  part_with | "give away"
+type Need = get | get_mended | mend | use | part_with
+
+fn LooseEnd.task(self, partner: Str) -> Text {
+  thing = "the {@keepsake.name}"
+  deed: Text = match @need {
+    :get => "find or receive {thing}"
+    :get_mended => "receive {thing} from {partner}, mended,"
+    :mend => "mend {thing}"
+    :use => "use {thing}"
+    :part_with => "give away {thing}"
+  }
+
+  "{deed} before {wording.when(@deadline)}"
 }
 
 fn loose_ends(week: History, who: Traveler) -> List<LooseEnd> {
-  var ends = List<LooseEnd>(), mended = Set<Keepsake>()
-  for event in week.events().filter(event => event.who == who) {
-    :handle(verb, keepsake) = event.deed else continue
-    is_carried = week.carries(who, keepsake, event.time)
-    if is_carried == (verb is :find | :receive) {
-      ends.push(LooseEnd {
-        need: if is_carried { :part_with } else { :get },
-        keepsake,
-        deadline: event.time,
-      })
+  var ends = List<LooseEnd>()
+  for deadline in 0..calendar.hours_per_week {
+    some(:handle(verb, keepsake)) = week.deed(deadline, who) else continue
+    is_carried = week.carries(who, keepsake, deadline)
+    is_mender = keepsake.mender == who
+    if is_carried and verb is :find | :receive {
+      ends.push(LooseEnd { need: :part_with, keepsake, deadline })
     }
 
-    if verb is :mend { mended.add(keepsake) }
-    if verb is :use and keepsake.mender == who {
-      if not mended.has(keepsake) {
-        ends.push(LooseEnd { need: :mend, keepsake, deadline: event.time })
-      }
+    if not is_carried and verb.needs_it_in_hand() {
+      need: Need = if verb is :use and not is_mender { :get_mended } else { :get }
+      ends.push(LooseEnd { need, keepsake, deadline })
+    }
 
-      mended.swap_remove(keepsake)
+    if verb is :use
+        and is_mender
+        and last_of([:mend, :use], week, who, keepsake, deadline) != :mend {
+      ends.push(LooseEnd { need: :mend, keepsake, deadline })
+    }
+
+    // If it changed hands between two mends, the partner may be the one who used it.
+    if verb is :mend and last_of(Verb.all, week, who, keepsake, deadline) == :mend {
+      ends.push(LooseEnd { need: :use, keepsake, deadline })
     }
   }
 
   ends
+}
+
+// Which of those verbs a traveler last did to a keepsake, before that hour of the calendar.
+fn last_of(verbs: [Verb], week: History, who: Traveler, keepsake: Keepsake, now: Time) -> Verb? {
+  if now == 0 { return none }
+  if week.verb(now - 1, who, keepsake) is some(verb) and verbs.has(verb) { return verb }
+  last_of(verbs, week, who, keepsake, now - 1)
 }
 
 // Apart, a traveler knows only what their own deeds tell them.
@@ -125,9 +145,7 @@ fn own_pockets(view: View, carried: [Keepsake]) -> Text {
 
   ends = loose_ends(view.game.week, view.who)
   if not ends.is_empty() { text.add("For your own story to hold, you still have to:\n") }
-  for end in ends {
-    text.add("  {end.need.task} the {end.keepsake.name} before {wording.when(end.deadline)}\n")
-  }
+  for end in ends { text.add("  {end.task(view.partner_name())}\n") }
 
   text
 }

@@ -59,7 +59,7 @@ test "on Thursday each sees what the other has and needs" {
   expect thursday_pockets(view_of(room, :backward)).lines() == [
     "Ann shows you the flute and the locket.",
     "For your own story to hold, you still have to:",
-    "  find or receive the flute before Sunday morning",
+    "  receive the flute from Ann, mended, before Sunday morning",
   ]
 }
 

@@ -17,6 +17,10 @@ fn tasks_in(screen: Str) -> List<Text> {
   below.lines().filter_map(line => line.strip_prefix("  ")).map(task => "{task}")
 }
 
+fn tasks_of(room: Room, who: Traveler) -> List<Text> {
+  tasks_in(narration.scene(view_of(room, who)))
+}
+
 test "a keepsake that's mended twice in a row has to be used in between" {
   with_game(() => {
     _ = play_turn(bos: "mend locket\nwait\nwait")
@@ -29,6 +33,16 @@ test "a keepsake that's mended twice in a row has to be used in between" {
     _ = send("bo", "use locket")
     expect tasks_in(send("bo", "look")) == ["find or receive the locket before Saturday morning"]
   })
+}
+
+test "a keepsake that changes hands between two mends may have been used by the partner" {
+  room = room_after(2, [
+    "sunday afternoon backward: receive locket",
+    "sunday evening backward: mend locket",
+    "saturday morning backward: mend locket",
+    "saturday afternoon backward: give locket",
+  ])
+  expect tasks_of(room, :backward) == ["find or receive the locket before Saturday morning"]
 }
 
 test "a keepsake that only the partner can mend has to be received before it's used" {
@@ -57,10 +71,6 @@ test "a keepsake to give, or one that the player can mend, may be found or recei
 }
 
 // ## Following the list
-
-fn tasks_of(room: Room, who: Traveler) -> List<Text> {
-  tasks_in(narration.scene(view_of(room, who)))
-}
 
 // Any one of the verbs does it.
 data Task { verbs: List<Verb>, deadline: Time }
