@@ -4,7 +4,7 @@ import ./calendar { Time, Traveler }
 import ./keepsakes { Deed, Keepsake, Verb }
 import ./model
 import ./narration
-import ./players { play_turn, send, with_game }
+import ./players { idle, idle_day, play_turn, resume, send, with_game }
 import ./rooms { Room }
 import ./samples { room_after, view_of }
 
@@ -54,7 +54,7 @@ test "a keepsake that only the partner can mend has to be received before it's u
 
     _ = send("bo", "wait\nwait\nreceive flute")
     expect not send("bo", "look").contains(heading)
-    _ = send("ann", players.idle_day)
+    _ = send("ann", idle_day)
     expect not send("bo", "look").contains(heading)
   })
 }
@@ -67,6 +67,31 @@ test "a keepsake to give, or one that the player can mend, may be found or recei
       "find or receive the locket before Sunday afternoon",
       "mend the locket before Sunday afternoon",
     ]
+  })
+}
+
+// ## While waiting
+
+const flute_task = "{heading}\n  receive the flute from Ann, mended, before Sunday morning\n"
+
+test "a player who has finished the day has their list on look and on resume, unless it's empty" {
+  (deed, list) = each(("use flute", flute_task[..]), ("receive flute", ""))
+  with_game(() => {
+    _ = send("bo", "{deed}\nwait")
+    expect send("bo", "wait") == "You left the lamp burning.\n(Waiting for Ann.)\n"
+
+    screen = "\n=== Turn 1 of 7: Sunday ===\n{list}(Waiting for Ann.)\n"
+    expect send("bo", "look") == screen
+    expect resume("bo again", :backward).ends_with(screen)
+  })
+}
+
+test "a player who has finished Thursday has their list, and is shown nobody's hands" {
+  with_game(() => {
+    _ = play_turn("find flute\nmend flute\ngive flute", "use flute\nwait\nwait")
+    idle(2, 3)
+    for name in ["bo", "ann", "ann", "bo", "bo"] { _ = send(name, "wait") }
+    expect send("bo", "look") == "\n=== Turn 4 of 7: Thursday ===\n{flute_task}(Waiting for Ann.)\n"
   })
 }
 
