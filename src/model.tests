@@ -108,6 +108,35 @@ pub fn is_looking_for(events: [Event], who: Traveler, keepsake: Keepsake, now: I
 
 fn takes_having(deed: Deed) -> Bool { deed is :handle(:mend | :use | :give, _) }
 
+// ## Tasks
+
+// What Ann or Bo still has to do, given only their own deeds, in the order of the calendar.
+pub fn tasks(own: [Event]) -> List<Text> {
+  var lines = List<Text>()
+  for at, event in own {
+    :handle(verb, keepsake) = event.deed else continue
+    earlier = own[..at].filter_map(other => other.deed.verb_for(keepsake))
+    is_held = earlier.last() is some(last) and last != :give
+    is_mender = (keepsake is :harmonica | :flute | :fiddle) == (event.who is :forward)
+    since_use = earlier[(earlier.find_last_where(done => done is :use) else 0)..]
+    (thing, partner) = ("the {keepsake.name}", ["Bo", "Ann"][Int(event.who)])
+
+    hour = ["morning", "afternoon", "evening"][event.time % 3]
+    for (is_due, task) in [
+      (not is_held and verb is :use and not is_mender, "receive {thing} from {partner}, mended,"),
+      (not is_held and verb is :use and is_mender, "find or receive {thing}"),
+      (not is_held and verb is :mend | :give, "find or receive {thing}"),
+      (is_held and verb is :find | :receive, "give away {thing}"),
+      (verb is :use and is_mender and not since_use.has(:mend), "mend {thing}"),
+      (verb is :mend and earlier.last() == :mend, "use {thing}"),
+    ] {
+      if is_due { lines.push("{task} before {Day.all[event.time / 3].title} {hour}") }
+    }
+  }
+
+  lines
+}
+
 // ## Wishes
 
 // Whether a wish came true, in a week that's complete and consistent. It goes by the list of deeds:

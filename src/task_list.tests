@@ -1,12 +1,14 @@
 // Reads the list of what a player still has to do, from their screen.
+import random
 import server/scenarios
 import ./calendar { Time, Traveler }
-import ./keepsakes { Deed, Keepsake, Verb }
+import ./keepsakes { Deed, Keepsake, Verb, all_deeds }
 import ./model
 import ./narration
 import ./players { idle, idle_day, play_turn, resume, send, with_game }
 import ./rooms { Room }
 import ./samples { room_after, view_of }
+import ./wishes
 
 with scenarios
 
@@ -95,6 +97,34 @@ test "a player who has finished Thursday has their list, and is shown nobody's h
   })
 }
 
+// The model is told nothing of the partner's deeds, or of whose move it is.
+fn expect_tasks_as_in_model(room: Room, who: Traveler) {
+  expected = model.tasks(room.game.week.events().filter(event => event.who == who))
+  view = view_of(room, who)
+  for screen in [narration.scene(view), narration.opening(view)] {
+    expect tasks_in(screen) == expected
+    if room.game.hour_today(who) is none and expected.last() is some(last) {
+      expect screen.ends_with("\n  {last}\n(Waiting for {view.partner_name()}.)\n")
+    }
+  }
+}
+
+test "until the game is over, look and resume list all that a player's own deeds call for" (
+  seed: u64,
+) {
+  set_time_limit(120s)
+  deal = wishes.deal(seed)
+  var rng = random.new(seed), room = samples.seated(deal.wishes)
+  while room.game.ending() is none {
+    for reader in Traveler.all { expect_tasks_as_in_model(room, reader) }
+
+    who = Traveler.all[rng.below(2)]
+    planned = deal.solution.deed(room.game.hour_to_play(who) else continue, who) else :wait
+    deed = if rng.chance(0.9) { planned } else { all_deeds[rng.below(all_deeds.size)] }
+    room.play(who, deed) catch _ { room.play(who, :wait) }
+  }
+}
+
 // ## Following the list
 
 // Any one of the verbs does it.
@@ -142,6 +172,8 @@ test "whatever Bo does with a keepsake for two days, doing what's listed makes h
   var reached: List<Room> = [room_after(0, [])]
   for _ in 0..6 {
     reached = reached.flat_map(room => safe_hours(room, keepsake))
+    for room in reached { expect_tasks_as_in_model(room, :backward) }
+
     stories = reached.flat_map(
       room => [true, false].map(takes_first => after_following(room, keepsake, takes_first))
     )
