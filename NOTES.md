@@ -22,6 +22,7 @@
 16. If a turn's last move causes a paradox, that turn's dreams don't arrive.
 17. `status` costs nothing and changes nothing, and my partner isn't told that I asked.
 18. The hour that `status` gives for me is the one in which my next deed will be recorded, unless I've finished the day.
+19. My list of tasks depends only on my own deeds, and `look` shows all of it until the game is over.
 
 ## Other rules that a player would notice
 - Keepsakes follow the calendar, and both partners live each day from morning to evening. So the Sunday partner may use a thing first, and arrange to have had it afterward.
@@ -30,8 +31,8 @@
 - Neither partner starts a day until both have finished the one before. There's no time limit on a move.
 - On Thursday the Sunday partner moves first in the morning and the evening, and the Monday partner in the afternoon. Only whoever writes an hour first can start a handover in it.
 - On Thursday, half a handover counts as the whole only once its hour is past. So if Ann asks for a locket that nobody has touched, Bo is told to give it, but not that he has it.
-- A partner who has finished Thursday, and is waiting for the other, is shown nobody's hands.
-- On the other six days, "You have" goes by the player's own deeds alone. So does the list of what they still have to do, on every day, so Thursday's may ask them to find or receive a keepsake that they're shown to have.
+- A player who has finished the day is shown their list of tasks just above "(Waiting for Ann.)", on `look` and on `resume`, but not in the reply to the day's last deed. They're shown nobody's hands, even on Thursday.
+- On every day but Thursday, "You have" goes by the player's own deeds alone. So does the list of what they still have to do, on every day, so Thursday's may ask them to find or receive a keepsake that they're shown to have.
 - A deed that can't itself be done is refused at no cost. But in an hour when a handover is owed, any other deed counts as breaking it, apart from mending what only the partner can mend.
 - The three deja vus are shared. Once any is spent, a player who comes back is told how many are left. One is also spent on a deed that would leave too few free hours for all that's recorded.
 - If several events can't happen, the paradox names the earliest in the calendar, and within an hour the one that was written first.

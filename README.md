@@ -44,7 +44,7 @@ Two keepsakes smell of lavender. Only on Thursday, which the partners live toget
 
 Nothing else is shown, not even when or how someone came by a keepsake. The Sunday partner may yet find a keepsake earlier in the week, and Thursday can't know that. So hands that look empty may turn out not to have been.
 
-`look` lists what you still have to do for your own story to hold, in the order of the deadlines:
+Until the game is over, even while you wait, `look` lists what you still have to do for your own story to hold, in the order of the deadlines:
 
 | Your deed | Is listed, until an earlier deed of yours explains it, as |
 |-|-|
@@ -125,7 +125,8 @@ The proofs take the store's tables and SHA-256 on trust. Most are about calls th
 - When and how a dream is told, the marks on wishes, and the count of dreams left. Drawn games are compared with a slow model, and with the same games played with waits, down to the score.
 - That `status` changes nothing and isn't told to the partner, and the four lines that it prints, which are compared with a slow model. That a turn's dreams don't arrive if its last move causes a paradox.
 - That Thursday's screens show exactly what the rules above say, including what a partner is looking for. They're compared with a slow model.
-- That the list of tasks leaves nothing out. For all that the Sunday partner can do with one keepsake in two days, doing what's listed gives a story that the slow model allows, if the partner has time to help.
+- That `look` and `resume` show the whole list of tasks, and that it depends only on the player's own deeds. Drawn games are compared with a slow model.
+- That the list leaves nothing out. For all that the Sunday partner can do with one keepsake in two days, doing what's listed gives a story that the slow model allows, if the partner has time to help.
 - Which names are valid, and that none is invisible or can control a terminal: every character is tried, and every short order of letters, marks, apostrophes and hyphens. Also which names count as the same, that screens print a name as typed, and that a refused one isn't a wrong code.
 - That games saved under the earlier rule for names can be resumed and finished. test/old_store is a data folder that the earlier server wrote. Likewise test/turn_2_store has a game from before there were dreams, which resumes with two for each player.
 - Who mends which keepsake, the order of turns, and which reason a refusal gives.

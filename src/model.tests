@@ -130,7 +130,9 @@ pub fn tasks(own: [Event]) -> List<Text> {
       (verb is :use and is_mender and not since_use.has(:mend), "mend {thing}"),
       (verb is :mend and earlier.last() == :mend, "use {thing}"),
     ] {
-      if is_due { lines.push("{task} before {Day.all[event.time / 3].title} {hour}") }
+      if is_due {
+        lines.push("{task} before {Day.all[event.time / 3].title} {hour}")
+      }
     }
   }
 

@@ -44,6 +44,8 @@ pub fn scene(view: View) -> Text {
     }
 
     text.add(reminders.wishes_due(view, today))
+  } else {
+    text.add(reminders.task_list(view))
   }
 
   text + prompt(view)

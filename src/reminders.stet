@@ -128,6 +128,14 @@ fn last_of(verbs: [Verb], week: History, who: Traveler, keepsake: Keepsake, now:
   last_of(verbs, week, who, keepsake, now - 1)
 }
 
+pub fn task_list(view: View) -> Text {
+  ends = loose_ends(view.game.week, view.who)
+  if ends.is_empty() { return "" }
+
+  lines = ends.map(end => "  {end.task(view.partner_name())}\n")
+  "For your own story to hold, you still have to:\n{lines.join("")}"
+}
+
 // Apart, a traveler knows only what their own deeds tell them.
 pub fn pockets(view: View, now: Time) -> Text {
   carried = Keepsake.all.filter(keepsake => view.game.week.carries(view.who, keepsake, now))
@@ -141,13 +149,8 @@ pub fn both_pockets(view: View, seen: Meeting) -> Text {
 }
 
 fn own_pockets(view: View, carried: [Keepsake]) -> Text {
-  var text = if carried.is_empty() { "" } else { paragraph("You have {listed(carried)}.") }
-
-  ends = loose_ends(view.game.week, view.who)
-  if not ends.is_empty() { text.add("For your own story to hold, you still have to:\n") }
-  for end in ends { text.add("  {end.task(view.partner_name())}\n") }
-
-  text
+  hands: Text = if carried.is_empty() { "" } else { paragraph("You have {listed(carried)}.") }
+  hands + task_list(view)
 }
 
 fn partner_pockets(view: View, carried: [Keepsake], needed: [Keepsake]) -> Text {
