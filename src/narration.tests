@@ -87,6 +87,58 @@ test "both players are told of a paradox at once" {
   expect play(edit room, :forward, "wait").of(each(Traveler.all)).has("=== PARADOX ===")
 }
 
+// ## Replies
+
+// Plays those events and otherwise waits, to the end of the week. Returns each deed, with the line
+// that tells its doer of it.
+fn replies_to(edit room: Room, events: [Str]) -> List<(Event, Text)> {
+  plan = samples.history_of(events)
+  var replies = List<(Event, Text)>()
+  while room.game.ending() is none {
+    move = samples.next_move(room.game, plan)
+    replies.push((move, play(edit room, move.who, samples.line_for(move.deed)).of(move.who)[0]))
+  }
+
+  replies
+}
+
+// The final story, with its wrapped lines joined.
+fn final_story(room: Room) -> Text { look(room, :forward).words().list().join(" ") }
+
+test "a reply says you and your, where the final story says I, my and our" {
+  var room = room_after(0, [])
+  replies = replies_to(edit room, [
+    "saturday morning backward: find camera",
+    "saturday afternoon backward: mend camera",
+    "sunday evening backward: use camera",
+  ])
+  for (done, reply, story) in [
+    (
+      "wednesday evening forward: wait",
+      "You thought you heard the gate.",
+      "I thought I heard the gate",
+    ),
+    (
+      "tuesday evening backward: wait",
+      "You dried your shoes by the stove.",
+      "I dried my shoes by the stove",
+    ),
+    (
+      "sunday evening forward: wait",
+      "You saw a lamp in your window.",
+      "I saw a lamp in our window",
+    ),
+    (
+      "sunday evening backward: use camera",
+      "You photographed your two chairs with the camera.",
+      "I photographed our two chairs with the camera",
+    ),
+  ] {
+    expect replies.first_where(((move, _)) => move == samples.event(done))?.1 == reply
+    expect final_story(room).contains(story)
+  }
+}
+
 // ## Thursday
 
 const gift: List<Str> = [
