@@ -139,6 +139,52 @@ test "a reply says you and your, where the final story says I, my and our" {
   }
 }
 
+table as_told_to_doer(word: Str) -> Str? {
+  "I" or "me" or "we" or "us" => "you"
+  "my" or "our"               => "your"
+  "mine" or "ours"            => "yours"
+  "myself" or "ourselves"     => "yourself"
+  else                        => none
+}
+
+fn words_of(text: Str) -> List<Text> {
+  text.replace(",", " ,").replace(".", " .").words().map(word => "{word}")
+}
+
+// Between them, these weeks have a wait in each hour of each traveler's, and every other deed.
+test "every reply says what its doer's week does, but speaks to them throughout" {
+  (keepsake, day) = (each(Keepsake.all), each("monday", "saturday"))
+  (thing, mender, other) = (keepsake.name, keepsake.mender.name, keepsake.mender.partner().name)
+  var room = room_after(0, [])
+  replies = replies_to(edit room, [
+    "{day} morning {mender}: find {thing}",
+    "{day} afternoon {mender}: mend {thing}",
+    "{day} evening {mender}: give {thing}",
+    "{day} evening {other}: receive {thing}",
+    "{if day == "monday" { "tuesday" } else { "sunday" }} morning {other}: use {thing}",
+  ])
+  for who in Traveler.all {
+    week = chronicle.point_of_view(view_of(room, who), who)
+    expect words_of(week).all(word => word is not "you" | "your")
+
+    sentences = week.split('.').map(sentence => words_of(sentence))
+    for at, (_, reply) in replies.filter(((move, _)) => move.who == who) {
+      told = sentences[at][(sentences[at].find("I") else panic("no subject")) + 1..]
+      expect words_of(reply)
+        == ["You"] + told.map(word => "{as_told_to_doer(word) else word}") + ["."]
+    }
+  }
+}
+
+test "a reply gives the partner's name as it was typed, even if that's a pronoun" {
+  name = each("I", "my", "our")
+  var room = Room(Pair { forward: [], backward: [] })
+  room.sit(:forward, name, "a")
+  room.sit(:backward, "Bo", "b")
+  expect play(edit room, :backward, "receive flute").backward[0]
+    == "You received the flute from {name}."
+}
+
 // ## Thursday
 
 const gift: List<Str> = [
