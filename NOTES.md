@@ -39,6 +39,7 @@
 - Each player has one wish of each kind: to use a keepsake on a day, to give one mended on a day, and to end the week with one mended. They're numbered in that order. Granting all six can take luck, since only two of a player's three can be made known.
 - A refused dream costs nothing, even in an hour when a handover is owed, and the partner is told nothing. It gets the first reason that applies: it isn't `dream 1`, `dream 2` or `dream 3`; whatever a `wait` would be refused with; it's turn 7; that wish has been dreamed of; no dreams are left.
 - A dream that deja vu stops isn't spent, and never arrives. One that causes a paradox is recorded.
+- The reply to a deed says "you" and "your" throughout. Diaries, `week` and the final story say "I", "my" and "our".
 - A dream's hour reads "dozed, and dreamed" in `week`, in the dreamer's diary page and in the final story.
 - Dreams stand just under the heading of the turn in which they arrive, in the order dreamed, whenever its screen is shown. From then on, the partner's `diary` ends with them, oldest first.
 - A wish that's been dreamed of is marked "(dreamed of)" in its owner's list, and in either ending, whether or not the dream arrived. Until the game is over, the list ends with the number of dreams left.

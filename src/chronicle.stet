@@ -37,7 +37,8 @@ pub fn point_of_view(view: View, who: Traveler) -> Text {
 }
 
 fn sentence(view: View, event: Event) -> Text {
-  story = wording.story(event, view.names.of(event.who.partner()), view.dreams.of(event.who))
+  partner = view.names.of(event.who.partner())
+  story = wording.story(event, :first_person, partner, view.dreams.of(event.who))
   match hour_of(event.time) {
     :morning => "I {story}."
     :afternoon => "Later I {story}."

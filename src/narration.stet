@@ -60,7 +60,8 @@ pub fn news(before: View, view: View) -> Text {
 
   for lived in earlier.hours_lived(view.who)..game.hours_lived(view.who) {
     event = game.week.event(view.who.time_after(lived), view.who) else panic("that hour was lived")
-    text.add("You {wording.story(event, view.partner_name(), view.dreams.of(view.who))}.\n")
+    story = wording.story(event, :second_person, view.partner_name(), view.dreams.of(view.who))
+    text.add("You {story}.\n")
   }
 
   if view.ending != before.ending or game.turns_finished() != earlier.turns_finished() {

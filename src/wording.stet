@@ -43,20 +43,26 @@ pub fn fact(deed: Deed, partner: Str) -> Text {
   }
 }
 
-// The same as a story would tell it, to follow "I" or "You". The dreams are the doer's.
-pub fn story(event: Event, partner: Str, dreamed: [Dream]) -> Text {
+// A diary is written by a deed's doer, and a reply is spoken to them.
+pub table Voice | i: Str | my: Str | our: Str {
+  first_person  | "I"    | "my"    | "our"
+  second_person | "you"  | "your"  | "your"
+}
+
+// A deed as a story would tell it, to follow that voice's "I" or "You". The dreams are the doer's.
+pub fn story(event: Event, voice: Voice, partner: Str, dreamed: [Dream]) -> Text {
   match event.deed {
-    :wait => pastime(event, dreamed)
+    :wait => pastime(event, voice, dreamed)
     :handle(:find, keepsake) => "found the {keepsake.name} {hiding_place(keepsake)}"
     :handle(:mend, keepsake) => mending(keepsake)
-    :handle(:use, keepsake) => using(keepsake)
+    :handle(:use, keepsake) => using(keepsake, voice)
     :handle(:give | :receive, _) => fact(event.deed, partner)
   }
 }
 
 // A line of the doer's diary, as their partner reads it. Only a wait's line needs their dreams.
 pub fn hint(event: Event, dreamed: [Dream] = []) -> Text {
-  :handle(verb, keepsake) = event.deed else return "I {pastime(event, dreamed)}."
+  :handle(verb, keepsake) = event.deed else return "I {pastime(event, :first_person, dreamed)}."
   thing = clue(keepsake, hour_of(event.time))
   match verb {
     :find => "I found {thing}, thick with dust."
@@ -105,41 +111,45 @@ table mending(keepsake: Keepsake) -> Str {
   :camera    => "patched the camera's bellows"
 }
 
-table using(keepsake: Keepsake) -> Str {
-  :harmonica => "played the harmonica on the harbor wall"
-  :flute     => "played a half-remembered lullaby on the flute"
-  :fiddle    => "played the fiddle until the neighbors danced"
-  :spyglass  => "followed a far sail with the spyglass"
-  :locket    => "opened the locket, and knew both faces"
-  :camera    => "photographed our two chairs with the camera"
+fn using(keepsake: Keepsake, voice: Voice) -> Text {
+  match keepsake {
+    :harmonica => "played the harmonica on the harbor wall"
+    :flute => "played a half-remembered lullaby on the flute"
+    :fiddle => "played the fiddle until the neighbors danced"
+    :spyglass => "followed a far sail with the spyglass"
+    :locket => "opened the locket, and knew both faces"
+    :camera => "photographed {voice.our} two chairs with the camera"
+  }
 }
 
-fn pastime(event: Event, dreamed: [Dream]) -> Str {
+fn pastime(event: Event, voice: Voice, dreamed: [Dream]) -> Text {
   if dreamed.any(dream => dream.time == event.time) { return "dozed, and dreamed" }
-  pastimes[event.time][Int(event.who)]
+  pastimes(voice)[event.time][Int(event.who)]
 }
 
 // How each hour of the week goes by for each traveler, if they wait.
-const pastimes: [[Str; 2]; hours_per_week] = [
-  ["opened all the shutters", "slept late"],
-  ["watched the ferry come in", "packed a small bag"],
-  ["set two cups out, by habit", "practiced saying goodbye"],
-  ["listened to the rain", "looked for the umbrella"],
-  ["put pans under the leaks", "got thoroughly wet"],
-  ["kept the soup warm", "dried my shoes by the stove"],
-  ["walked into the fog", "listened to the foghorn"],
-  ["began a long novel", "read the last chapter first"],
-  ["thought I heard the gate", "came home late, and quietly"],
-  ["let the tea go cold", "burned the toast"],
-  ["sat in the sun on the steps", "dozed under the pear tree"],
-  ["wished the clock would stop", "turned the clock to the wall"],
-  ["wrote half a letter", "wandered through the market"],
-  ["skimmed stones", "ate plums on the quay"],
-  ["watched the tide turn", "counted the boats home"],
-  ["hung out the washing", "chased the washing down the lane"],
-  ["tied down the shutters", "leaned into the wind"],
-  ["counted the thunderclaps", "waited out the storm"],
-  ["swept up the leaves", "lay listening to the bells"],
-  ["followed footprints in the sand", "walked the length of the beach"],
-  ["saw a lamp in our window", "left the lamp burning"],
-]
+fn pastimes(voice: Voice) -> [[Text; 2]; hours_per_week] {
+  [
+    ["opened all the shutters", "slept late"],
+    ["watched the ferry come in", "packed a small bag"],
+    ["set two cups out, by habit", "practiced saying goodbye"],
+    ["listened to the rain", "looked for the umbrella"],
+    ["put pans under the leaks", "got thoroughly wet"],
+    ["kept the soup warm", "dried {voice.my} shoes by the stove"],
+    ["walked into the fog", "listened to the foghorn"],
+    ["began a long novel", "read the last chapter first"],
+    ["thought {voice.i} heard the gate", "came home late, and quietly"],
+    ["let the tea go cold", "burned the toast"],
+    ["sat in the sun on the steps", "dozed under the pear tree"],
+    ["wished the clock would stop", "turned the clock to the wall"],
+    ["wrote half a letter", "wandered through the market"],
+    ["skimmed stones", "ate plums on the quay"],
+    ["watched the tide turn", "counted the boats home"],
+    ["hung out the washing", "chased the washing down the lane"],
+    ["tied down the shutters", "leaned into the wind"],
+    ["counted the thunderclaps", "waited out the storm"],
+    ["swept up the leaves", "lay listening to the bells"],
+    ["followed footprints in the sand", "walked the length of the beach"],
+    ["saw a lamp in {voice.our} window", "left the lamp burning"],
+  ]
+}

@@ -4,7 +4,9 @@ import ./samples { event }
 expect hint(event("friday evening backward: receive flute"))
   == "You put something that smelled of lavender into my hands."
 
-expect story(event("monday morning forward: mend fiddle"), "Bo", []) == "restrung the fiddle"
+expect story(event("monday morning forward: mend fiddle"), :first_person, "Bo", [])
+  == "restrung the fiddle"
+
 expect paragraph("word ".repeat(16), "- ") == "- {"word ".repeat(14)}word\n  word\n"
 
 test "a hint says what was done, but not to which keepsake" {
