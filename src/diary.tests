@@ -1,6 +1,9 @@
 // Reads which pages of the partner's diary are open.
 import server/scenarios
-import ./players { idle, idle_day, owe_the_flute, send, with_game }
+import ./calendar { Traveler }
+import ./players { idle, idle_day, owe_the_flute, receive, send, with_game }
+import ./reminders
+import ./samples { deed, room_after, view_of }
 
 with scenarios
 
@@ -19,7 +22,7 @@ test "a game that's lost on Thursday's last move opens no page" {
     _ = send("ann", "wait\nwait")
     _ = send("bo", "wait\ngive locket")
     expect send("ann", four_waits).contains("=== PARADOX ===")
-    _ = players.receive("bo")
+    _ = receive("bo")
 
     expect send("ann", "diary") == "You haven't reached a day that Bo lived first.\n"
     expect send("bo", "diary") == "You haven't reached a day that Ann lived first.\n"
@@ -35,4 +38,25 @@ test "a game that's lost on turn 5's last move has only that turn's pages" {
     expect pages_in(send("ann", "diary")) == ["Friday"]
     expect pages_in(send("bo", "diary")) == ["Wednesday"]
   })
+}
+
+// Bo finds the flute on Sunday, so whoever finds it on an earlier day dooms the week. The loser's
+// partner moves whenever they can, so most evenings are their turn's last move.
+test "whoever causes a paradox, in whichever hour, both diaries stay as they were" {
+  (loser, lived) = (each(Traveler.all), each(3..18))
+  var room = room_after(lived / 3, ["sunday morning backward: find flute"])
+  loop {
+    if room.game.hour_to_play(loser.partner()) is not none {
+      room.play(loser.partner(), :wait)
+    } else if room.game.hours_lived(loser) < lived {
+      room.play(loser, :wait)
+    } else {
+      break
+    }
+  }
+
+  before = Traveler.all.map(reader => reminders.diary(view_of(room, reader)))
+  for _ in 0..4 { room.play(loser, deed("find flute")) }
+  expect room.game.ending() is some(:paradox(_))
+  expect Traveler.all.map(reader => reminders.diary(view_of(room, reader))) == before
 }

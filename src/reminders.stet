@@ -39,6 +39,12 @@ pub fn keepsake_table(view: View) -> Text {
 
 // Returns none unless the partner lived that day first, and the reader has reached it.
 pub fn diary_page(view: View, day: Day) -> Text? {
+  // **No page for a day that hasn't been reached.**
+  claim if result is not none { has_reached(view, day) }
+
+  // Once it has, there's a page just if it comes after Thursday in the reader's week.
+  claim if has_reached(view, day) { (result is not none) == (days_before(view.who, day) > 3) }
+
   morning = calendar.time_of(day, :morning)
   hours_before = view.who.hours_before(morning)
   is_reached = hours_before / calendar.hours_per_day <= view.game.turns_finished()
@@ -49,6 +55,21 @@ pub fn diary_page(view: View, day: Day) -> Text? {
     .filter(event => event.who != view.who and calendar.day_of(event.time) == day)
     .map(event => "  {hour_of(event.time).name.pad_end(11)}\"{wording.hint(event, dreamed)}\"\n")
   "From {view.partner_name()}'s diary for {day.title}:\n{lines.join("")}"
+}
+
+// While the game goes on, a day is reached when both have lived all the turns before it. Once it's
+// over, someone must have recorded an hour of that turn.
+spec fn has_reached(view: View, day: Day) -> Bool {
+  earlier_hours = 3 * days_before(view.who, day)
+  if view.ending is none {
+    every who: Traveler { view.game.hours_lived(who) >= earlier_hours }
+  } else {
+    any who: Traveler { view.game.hours_lived(who) > earlier_hours }
+  }
+}
+
+spec fn days_before(who: Traveler, day: Day) -> Int {
+  if who is :forward { Int(day) } else { 6 - Int(day) }
 }
 
 pub fn diary(view: View) -> Text {
