@@ -23,6 +23,7 @@
 17. `status` costs nothing and changes nothing, and my partner isn't told that I asked.
 18. The hour that `status` gives for me is the one in which my next deed will be recorded, unless I've finished the day.
 19. My list of tasks depends only on my own deeds, and `look` shows all of it until the game is over.
+20. `diary` never has a page for a day that I haven't reached. A move that causes a paradox reaches no new day, even if it's the turn's last.
 
 ## Other rules that a player would notice
 - Keepsakes follow the calendar, and both partners live each day from morning to evening. So the Sunday partner may use a thing first, and arrange to have had it afterward.

@@ -106,6 +106,9 @@ The proofs are about the game as it's stored, and each player's *view*: the fact
 - The hour that a player has come to is the first that they haven't recorded. Their next deed is recorded in that hour, whatever their partner does meanwhile.
 - A player counts as having finished the day exactly when all of its hours are recorded, and never while they have an hour to play. Which day is this turn's is only tested.
 
+**The diary**
+- A page of the partner's diary is open exactly when they lived that day first, and its turn has begun. Once the game is over, a turn counts as begun only if someone recorded an hour of it.
+
 **Seats and stored games**
 - A key opens only the seat that it was made for, and a newcomer can't take a seat that's filled. Starting or joining a game changes no other.
 - Whoever joins with a game's code gets its free seat, under the name that they gave, unless that's their partner's name. A refused join changes no game. Which names are valid, which count as the same, and when too many wrong codes hold up a join, is only tested.
@@ -130,7 +133,7 @@ The proofs take the store's tables and SHA-256 on trust. Most are about calls th
 - Which names are valid, and that none is invisible or can control a terminal: every character is tried, and every short order of letters, marks, apostrophes and hyphens. Also which names count as the same, that screens print a name as typed, and that a refused one isn't a wrong code.
 - That games saved under the earlier rule for names can be resumed and finished. test/old_store is a data folder that the earlier server wrote. Likewise test/turn_2_store has a game from before there were dreams, which resumes with two for each player.
 - Who mends which keepsake, the order of turns, and which reason a refusal gives.
-- All the text: hints, which diary pages are open, the paradox's name, and the final story with its score. The stories of drawn games are read back, and compared with their records.
+- All the text: hints, what a diary page says, the paradox's name, and the final story with its score. The stories of drawn games are read back, and compared with their records.
 - The server: reading commands, that the key it hands out is random and leads back to its game, players who act at once, limits, the slowing of wrong invitation codes, removing old games, and that a move which was reported survives a crash or a power failure.
 - That the search stays within a connection's time and memory. The built server is given the longest one known, of 84,000 worlds. A search of every deed in every hour, which no game can exceed, tries 235,329, and is run under a connection's memory limit.
 

@@ -47,7 +47,7 @@ pub fn diary_page(view: View, day: Day) -> Text? {
 
   morning = calendar.time_of(day, :morning)
   hours_before = view.who.hours_before(morning)
-  is_reached = hours_before / calendar.hours_per_day <= view.game.turns_finished()
+  is_reached = hours_before / calendar.hours_per_day < view.turn()
   if not is_reached or view.who.partner().hours_before(morning) >= hours_before { return none }
 
   dreamed = view.dreams.of(view.who.partner())

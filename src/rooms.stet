@@ -198,10 +198,15 @@ pub fn View.partner_name(self) -> Str { @names.of(@who.partner()) }
 // As far as the reader may know: a partner's dream is secret, and isn't counted, until it arrives.
 pub fn View.dreams_left(self, who: Traveler) -> Int { max_dreams - @dreams.of(who).size }
 
-// The partner's dreams from the turns before this one. A paradox on a turn's last move finishes
-// that turn, but the next never begins.
+// The last turn to have begun, from 1 to 7. A paradox on a turn's last move finishes that turn, but
+// the next never begins.
+pub fn View.turn(self) -> Int {
+  if @ending is none { @game.turns_finished() + 1 } else { @game.last_turn_played() }
+}
+
+// The partner's dreams from the turns before this one.
 pub fn View.arrived_dreams(self) -> List<Dream> {
-  turn = if @ending is none { @game.turns_finished() + 1 } else { @game.last_turn_played() }
+  turn = @turn()
   @dreams.of(@who.partner()).filter(dream => dream.turn(@who.partner()) < turn)
 }
 
