@@ -426,6 +426,8 @@ test "nobody can join under the waiting partner's name, however it's typed" {
     ("Sam", "SAM", "Sammy"),
     ("Zo\u{eb}", "ZOE\u{308}", "Zoe"),
     ("O'Neil", "o’neil", "ONeil"),
+    ("Мар'яна", "Мар\u{2bc}яна", "Маряна"),
+    ("O\u{2bc}Neil", "O’Neil", "ONeil"),
   )
   with_server(() => {
     code = argument_of("join", send("ann", "new {first} {each("monday", "sunday")}"))
@@ -495,6 +497,14 @@ const old_games: [Pair<OldSeat>] = [
 const old_sam = OldSeat { name: "Sam", key: "73c9f01263-9c1c636d13a34fc143162882b71a0035" }
 const old_unseen = OldSeat { name: "\u{3164}", key: "e84e459d72-aa5ba92640f8ca69107e12849fd460ff" }
 
+// The server of commit d8c7a61 saved one more such game, whose names differ only in an apostrophe.
+const apostrophe_store = embed "../test/apostrophe_store/"
+
+const apostrophe_game = Pair {
+  forward: OldSeat { name: "O'Neil", key: "24fc08a253-e7736c974a6b20dc7a706255688472df" },
+  backward: OldSeat { name: "O\u{2bc}Neil", key: "24fc08a253-87395765db4f2568347cfdad72fd17be" },
+}
+
 fn with_store(files: [(Str, [u8])], scenario: fn()) {
   with_server(() => {
     kill()
@@ -505,8 +515,9 @@ fn with_store(files: [(Str, [u8])], scenario: fn()) {
 }
 
 test "an old game keeps its names and its record, and can be played to the end" {
-  seats = old_games[each(0..2)]
-  with_store(old_store, () => {
+  (files, seats) =
+    each((old_store, old_games[0]), (old_store, old_games[1]), (apostrophe_store, apostrophe_game))
+  with_store(files, () => {
     var mirror = Game()
     for (who, thing) in [(Traveler.forward, "flute"), (Traveler.backward, "locket")] {
       (own, partners) = (seats.of(who), seats.of(who.partner()))
