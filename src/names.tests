@@ -99,3 +99,31 @@ test "every letter is the same as its capital, its small form and its other enco
     }
   }
 }
+
+const apostrophes = "'\u{2bc}’"
+
+test "just three characters count as an apostrophe, when names are compared" {
+  set_time_limit(120s)
+  var found = ""
+  for number in 0..0x11_0000 {
+    c = Char.of(u32(number)) else continue
+    if Name.of("O{c}Neil") is some(name) and are_same(name, "O'Neil") { found.push_char(c) }
+  }
+
+  expect found == apostrophes
+}
+
+// The letter ŉ hides one, since its capital is ʼN.
+test "any apostrophe stands for any other, anywhere in a name and with either rule for capitals" {
+  (a, b) = (each(apostrophes.char_list()), each(apostrophes.char_list()))
+  for (form, other_form) in [
+    ("_a", "_A"),
+    ("a_", "A_"),
+    ("a_b_c", "A_B_C"),
+    ("ı_i", "I_İ"),
+    ("aŉ", "A_N"),
+  ] {
+    expect are_same(form.replace("_", "{a}"), other_form.replace("_", "{b}"))
+    expect not are_same(form.replace("_", "{a}"), other_form.replace("_", ""))
+  }
+}
