@@ -49,6 +49,7 @@
 - Without a seat or a partner, `status` gets what `look` gets. Once the game is over, it gets what a deed gets.
 - A deed is for the hour of the last prompt that the server wrote before reading it, and isn't recorded if the game has moved on from there. So a line that's sent ahead is played in the hour that follows, even on a new day.
 - A name begins with a letter. It may have combining marks, each after a letter or another mark, and an apostrophe (' or ’) or a hyphen between a letter or mark and a letter. It has at most 20 code points as typed, and is printed as typed.
+- ʼ (U+02BC) is an apostrophe only when names are compared. Otherwise it's a letter, as Unicode says, so it may stand anywhere in a name.
 - A name has nothing that Unicode calls default ignorable. It also needs a letter other than the two blank hieroglyphs, U+13441 and U+13442, which are invisible without being default ignorable.
 - Capitals go by Unicode's rules or by Turkish ones, so STRAUSS can't join Strauß, nor IŞIK Işık, but Sila may join Sıla.
 - In `new` or `join`, a name with a space in it gets the rule for names. So does a mistyped day, as in `new Bo friday`.

@@ -13,7 +13,7 @@ The server is for strangers, but isn't meant to withstand a determined attacker.
 
 Each player connects, as with `nc 127.0.0.1 7000`. One types `new Ann` (or `new Ann sunday`, to go backward) and is given a code. The other types `join CODE Bo`. Each is given a `resume` line that brings them back after a disconnection or a restart. `help` lists the commands, and `rules` explains the game.
 
-A name is one word of up to 20 characters, in any script, like Zoë, O'Neil, Anne-Marie or प्रिया. Partners need different names, and capitals, the encoding of an accent or the kind of apostrophe don't make a difference. An accent does, so Zoe may join Zoë. Letters that only look alike aren't caught: Sam with a Cyrillic а may join Sam. Players in different games may share a name.
+A name is one word of up to 20 characters, in any script, like Zoë, O'Neil, Anne-Marie or प्रिया. Partners need different names, and capitals, the encoding of an accent or the kind of apostrophe don't make a difference: ' (U+0027), ’ (U+2019) and ʼ (U+02BC) count as one. An accent does make one, so Zoe may join Zoë. Letters that only look alike aren't caught: Sam with a Cyrillic а may join Sam. Players in different games may share a name.
 
 ## The game
 
@@ -131,7 +131,7 @@ The proofs take the store's tables and SHA-256 on trust. Most are about calls th
 - That `look` and `resume` show the whole list of tasks, and that it depends only on the player's own deeds. Drawn games are compared with a slow model.
 - That the list leaves nothing out. For all that the Sunday partner can do with one keepsake in two days, doing what's listed gives a story that the slow model allows, if the partner has time to help.
 - Which names are valid, and that none is invisible or can control a terminal: every character is tried, and every short order of letters, marks, apostrophes and hyphens. Also which names count as the same, that screens print a name as typed, and that a refused one isn't a wrong code.
-- That games saved under the earlier rule for names can be resumed and finished. test/old_store is a data folder that the earlier server wrote. Likewise test/turn_2_store has a game from before there were dreams, which resumes with two for each player.
+- That games saved under earlier rules for names can be resumed and finished. test/old_store and test/apostrophe_store are data folders that earlier servers wrote. Likewise test/turn_2_store has a game from before there were dreams, which resumes with two for each player.
 - Who mends which keepsake, the order of turns, and which reason a refusal gives.
 - All the text: hints, what a diary page says, the paradox's name, and the final story with its score. The stories of drawn games are read back, and compared with their records.
 - The server: reading commands, that the key it hands out is random and leads back to its game, players who act at once, limits, the slowing of wrong invitation codes, removing old games, and that a move which was reported survives a crash or a power failure.

@@ -43,7 +43,10 @@ fn is_blank_hieroglyph(c: Char) -> Bool { c is '\u{13441}' | '\u{13442}' }
 // Either may be a saved name that would now be refused.
 pub fn are_same(a: Str, b: Str) -> Bool { key(a) == key(b) or turkish_key(a) == turkish_key(b) }
 
-fn key(name: Str) -> Text { unicode.name_key(name.replace("’", "'")) }
+// The apostrophes are replaced last, since the key of ŉ has a ʼ (U+02BC) in it.
+fn key(name: Str) -> Text {
+  unicode.name_key(name).replace("’", "'").replace("\u{2bc}", "'")
+}
 
 // Unicode pairs I with i, but in Turkish the pairs are İ with i, and I with ı.
 fn turkish_key(name: Str) -> Text { key(unicode.nfc(name).replace("İ", "i").replace("I", "ı")) }
