@@ -1,7 +1,7 @@
 # Notes
 
 ## Open questions about the spec
-- **Should `status` count a dream of my partner's that hasn't arrived?** Taken as no. Its true count would tell me that they've dreamed in this turn, which rule 13 forbids. So if Bo dreams on Sunday, his own line says "1 dream left" at once, but Ann is told that he has 2 until turn 2 begins. To show the true count, rule 13 would need an exception.
+None.
 
 ## Rules that must always hold
 1. What I've recorded is never changed by a later turn, mine or my partner's.
@@ -24,6 +24,7 @@
 18. The hour that `status` gives for me is the one in which my next deed will be recorded, unless I've finished the day.
 19. My list of tasks depends only on my own deeds, and `look` shows all of it until the game is over.
 20. `diary` never has a page for a day that I haven't reached. A move that causes a paradox reaches no new day, even if it's the turn's last.
+21. `status` counts my partner's dream only once it has arrived.
 
 ## Other rules that a player would notice
 - Keepsakes follow the calendar, and both partners live each day from morning to evening. So the Sunday partner may use a thing first, and arrange to have had it afterward.
@@ -58,5 +59,5 @@
 - A mistyped line leaves the connection open. It's closed after a wrong code or key, a line of over 256 bytes or that takes five minutes to arrive, or silence for ten minutes (two hours with a seat).
 - After 30 wrong codes, a public address gets one try at joining every two seconds. Keys aren't slowed.
 - A seat may have several connections. A lost key can't be replaced, even if the connection dropped before the reply to `join` arrived.
-- A game is removed 30 days after its last move. The server holds 100,000 games, and one address may start 200 a day, counted afresh at a restart.
+- A game is kept for at least 30 days after its last move, and may be removed at any time after that, with no notice to its players. The server holds 100,000 games, and one address may start 200 a day, counted afresh at a restart.
 - The server is for strangers, but isn't meant to withstand a determined attacker.

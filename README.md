@@ -9,7 +9,7 @@ A cooperative game for two who live the same week in opposite directions, and mu
 
 Games are saved in `data`, or the folder that `--data` names. The connection isn't encrypted.
 
-The server is for strangers, but isn't meant to withstand a determined attacker. It holds 100,000 games, each for 30 days, so seventeen addresses that each start their 200 games a day can keep it full. One address that floods it with connections can delay everyone's moves.
+The server is for strangers, but isn't meant to withstand a determined attacker. It holds 100,000 games, each for at least 30 days after its last move, so seventeen addresses that each start their 200 games a day can keep it full. One address that floods it with connections can delay everyone's moves.
 
 Each player connects, as with `nc 127.0.0.1 7000`. One types `new Ann` (or `new Ann sunday`, to go backward) and is given a code. The other types `join CODE Bo`. Each is given a `resume` line that brings them back after a disconnection or a restart. `help` lists the commands, and `rules` explains the game.
 
@@ -64,6 +64,8 @@ Each player has three wishes, and none can come true without the partner. Your p
 The day is the wish's. The clue goes by the hour of the dream: the keepsake's material in the morning, its mark in the afternoon and its scent in the evening. `diary` keeps the dreams that have reached you, and `wishes` says how many you have left. A dream obliges nobody. For every other rule it's a `wait`, so it breaks a handover that's owed, and one that deja vu stops isn't spent.
 
 When a recorded event can no longer happen, the server names it as a paradox, and both lose. But the first three times that either would doom the week, *deja vu* warns them instead, and they choose again. A pair that finishes is scored on its six private wishes. Either way, the server prints the week from both points of view, and the history of every keepsake.
+
+Lines that you send ahead are played even after a deja vu, so one paste can spend every warning and lose the game.
 
 `status` says where you both stand, at any time and at no cost. Your partner isn't told that you asked.
 

@@ -252,6 +252,15 @@ test "lines that are sent ahead are played in the hours that follow, even on a n
   })
 }
 
+test "lines that are sent ahead are played even after a deja vu" {
+  with_server(() => {
+    _ = start_game()
+    _ = send("bo", "find flute")
+    told = send("ann", "find flute\nfind flute\nfind flute\nfind flute")
+    expect told.count("Deja vu!") == 3 and told.contains("=== PARADOX ===")
+  })
+}
+
 test "whatever fails, a deed that a player was told of stays recorded" {
   with_server(() => {
     (key, _) = start_game()
