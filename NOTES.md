@@ -25,6 +25,7 @@ None.
 19. My list of tasks depends only on my own deeds, and `look` shows all of it until the game is over.
 20. `diary` never has a page for a day that I haven't reached. A move that causes a paradox reaches no new day, even if it's the turn's last.
 21. `status` counts my partner's dream only once it has arrived.
+22. If we finish without a paradox, every task that my list ever showed was done by me before its deadline.
 
 ## Other rules that a player would notice
 - Keepsakes follow the calendar, and both partners live each day from morning to evening. So the Sunday partner may use a thing first, and arrange to have had it afterward.

@@ -108,7 +108,8 @@ The proofs are about the game as it's stored, and each player's *view*: the fact
 - The hour that a player has come to is the first that they haven't recorded. Their next deed is recorded in that hour, whatever their partner does meanwhile.
 - A player counts as having finished the day exactly when all of its hours are recorded, and never while they have an hour to play. Which day is this turn's is only tested.
 
-**The diary**
+**Tasks and the diary**
+- No task is needless. However the week is finished without a paradox, the player does each task on their list before its deadline, in an hour that they had yet to record. That the list leaves nothing out, and how it's worded, are only tested.
 - A page of the partner's diary is open exactly when they lived that day first, and its turn has begun. Once the game is over, a turn counts as begun only if someone recorded an hour of it.
 
 **Seats and stored games**
@@ -152,6 +153,6 @@ Paradoxes, the search and the scoring of wishes are also compared with the slow 
 | meeting | Who has and needs what on Thursday |
 | wording, reminders, narration, chronicle, manual | What players read |
 | names, rooms, state | What a player may be called, seats and keys, and the store |
-| secrecy, proofs/foresight | Proofs that wishes and dreams stay secret, and that the search is right |
+| secrecy, proofs/foresight, proofs/tasks | Proofs that wishes and dreams stay secret, that the search is right, and that no task is needless |
 | commands, lobby, talk, main | The connection and the server |
 | model.tests, samples.tests, players.tests | The slow model, and helpers for tests |

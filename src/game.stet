@@ -208,6 +208,14 @@ pub proof fn next_deed_is_in_hour_today(game: Game, who: Traveler, mover: Travel
   claim game.hour_to_play(who) is none or game.hour_today(who) == game.hour_to_play(who)
 }
 
+// Each traveler's hours are recorded in the order that they live them, from a new game on.
+pub proof fn hours_are_lived_in_order(game: Game, who: Traveler, mover: Traveler, deed: Deed) {
+  claim Game().week.is_lived_in_order(who)
+  claim if game.week.is_lived_in_order(who) and game.after_move(mover, deed) returns next {
+    next.week.is_lived_in_order(who)
+  }
+}
+
 // What a move would record, or none if the game is over or it isn't that traveler's move.
 spec fn Game.next_event(self, who: Traveler, deed: Deed) -> Event? {
   if @ending() is not none { return none }

@@ -62,6 +62,15 @@ pub spec fn History.is_complete(self) -> Bool {
   every time: Time, who: Traveler { @deed(time, who) is not none }
 }
 
+// The traveler has recorded each hour that they've lived, and no other.
+pub spec fn History.is_lived_in_order(self, who: Traveler) -> Bool {
+  every time: Time, later: Time {
+    if who.hours_before(time) < who.hours_before(later) and @deed(later, who) is not none {
+      @deed(time, who) is not none
+    }
+  }
+}
+
 // ## A keepsake's history
 
 pub fn History.verb(self, time: Time, who: Traveler, keepsake: Keepsake) -> Verb? {

@@ -1,5 +1,7 @@
 // What a player knows and may want to read again: their wishes, their partner's diary, the
 // keepsakes and what they still have to arrange.
+part proofs/tasks
+
 import unicode
 import ./calendar { Day, Time, Traveler, hour_of }
 import ./dreams { Dream }
@@ -113,9 +115,19 @@ fn LooseEnd.task(self, partner: Str) -> Text {
 }
 
 fn loose_ends(week: History, who: Traveler) -> List<LooseEnd> {
+  // **No needless task.**
+  claim if week.is_lived_in_order(who) {
+    every end in result { is_unavoidable(end, week, who) }
+  }
+
   var ends = List<LooseEnd>()
   for deadline in 0..calendar.hours_per_week {
+    invariant if week.is_lived_in_order(who) {
+      every end in ends { is_unavoidable(end, week, who) }
+    }
+
     some(:handle(verb, keepsake)) = week.deed(deadline, who) else continue
+    spec earlier = ends
     is_carried = week.carries(who, keepsake, deadline)
     is_mender = keepsake.mender == who
     if is_carried and verb is :find | :receive {
@@ -137,6 +149,14 @@ fn loose_ends(week: History, who: Traveler) -> List<LooseEnd> {
     if verb is :mend and last_of(Verb.all, week, who, keepsake, deadline) == :mend {
       ends.push(LooseEnd { need: :use, keepsake, deadline })
     }
+
+    prove every end in ends[earlier.size..], finished: History {
+      if finished.finishes(week) and week.is_lived_in_order(who) {
+        is_done(end.need, keepsake, deadline, week, finished, who)
+      }
+    } by {
+      a_deed_has_its_causes(week, finished, who, verb, keepsake, deadline)
+    }
   }
 
   ends
@@ -144,6 +164,15 @@ fn loose_ends(week: History, who: Traveler) -> List<LooseEnd> {
 
 // Which of those verbs a traveler last did to a keepsake, before that hour of the calendar.
 fn last_of(verbs: [Verb], week: History, who: Traveler, keepsake: Keepsake, now: Time) -> Verb? {
+  decreases now
+  claim every verb in verbs {
+    (result == verb) == any time in 0..now {
+      week.verb(time, who, keepsake) == verb and every later in time + 1..now {
+        not (week.verb(later, who, keepsake) is some(other) and verbs.has(other))
+      }
+    }
+  }
+
   if now == 0 { return none }
   if week.verb(now - 1, who, keepsake) is some(verb) and verbs.has(verb) { return verb }
   last_of(verbs, week, who, keepsake, now - 1)
