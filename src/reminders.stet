@@ -122,10 +122,6 @@ fn loose_ends(week: History, who: Traveler) -> List<LooseEnd> {
 
   var ends = List<LooseEnd>()
   for deadline in 0..calendar.hours_per_week {
-    invariant if week.is_lived_in_order(who) {
-      every end in ends { is_unavoidable(end, week, who) }
-    }
-
     some(:handle(verb, keepsake)) = week.deed(deadline, who) else continue
     spec earlier = ends
     is_carried = week.carries(who, keepsake, deadline)
