@@ -122,13 +122,15 @@ fn using(keepsake: Keepsake, voice: Voice) -> Text {
   }
 }
 
-fn pastime(event: Event, voice: Voice, dreamed: [Dream]) -> Text {
+fn pastime(event: Event, voice: Voice, dreamed: [Dream]) -> Str {
   if dreamed.any(dream => dream.time == event.time) { return "dozed, and dreamed" }
-  pastimes(voice)[event.time][Int(event.who)]
+  pastimes[Int(voice)][event.time][Int(event.who)]
 }
 
+const pastimes: List<[[Text; 2]; hours_per_week]> = Voice.all.map(voice => pastimes_in(voice))
+
 // How each hour of the week goes by for each traveler, if they wait.
-fn pastimes(voice: Voice) -> [[Text; 2]; hours_per_week] {
+fn pastimes_in(voice: Voice) -> [[Text; 2]; hours_per_week] {
   [
     ["opened all the shutters", "slept late"],
     ["watched the ferry come in", "packed a small bag"],
