@@ -10,6 +10,7 @@ import subprocess
 PAIRS = 40
 PORT = int(os.environ["PORT"])
 IDLE = ["wait"] * 3
+HOURS = ("morning", "afternoon", "evening")
 
 # Bo uses every keepsake before anyone has found one, which leaves the most to search.
 ANN = [
@@ -80,6 +81,15 @@ async def longest_search():
     await asyncio.gather(ann.play(IDLE * 2, "Turn 3"), bo.play(BO[:6] + IDLE[:2], "evening"))
     bo = await Player().connect()
     await bo.say(resumes[1], "> Friday evening. What do you do?\n")
+    screen = await bo.say("look", "> Friday evening. What do you do?\n")
+    assert re.findall(r"^  (.*)", screen, re.MULTILINE) == [
+        f"{task} the {thing} before Saturday {hour}"
+        for thing, hour in zip(("locket", "camera", "spyglass"), HOURS)
+        for task in ("find or receive", "mend")
+    ] + [
+        f"receive the {thing} from Ann, mended, before Sunday {hour}"
+        for thing, hour in zip(("flute", "fiddle", "harmonica"), HOURS)
+    ], screen
     for line in ("wait", "dream 1"):
         warning = await bo.say(line, "> Friday evening. What do you do?\n")
         assert warning.startswith("Deja vu!") and "too few hours" in warning, warning
