@@ -47,6 +47,68 @@ test "a paradox names its event" {
   expect not text.contains("ONE HISTORY")
 }
 
+test "after a paradox, keepsakes are told as they were recorded, and wishes have no boxes" {
+  var room = room_after(0, [])
+  room.play(:backward, samples.deed("find flute"))
+  for _ in 0..4 { room.play(:forward, samples.deed("find flute")) }
+
+  expect told_to(room, :forward).cut_text("=== The keepsakes ===\n").1 == """
+    The harmonica was never touched.
+    The flute, as it was recorded:
+      Monday morning       Ann found the flute.
+      Sunday morning       Bo found the flute.
+    The fiddle was never touched.
+    The spyglass was never touched.
+    The locket was never touched.
+    The camera was never touched.
+
+    === What you wished for ===
+      Ann wished to use the locket on Wednesday.
+      Ann wished to give Bo the flute, mended, on Friday.
+      Ann wished to have the camera, mended, when Sunday ends.
+      Bo wished to use the flute on Sunday.
+      Bo wished to give Ann the spyglass, mended, on Saturday.
+      Bo wished to have the fiddle, mended, when Sunday ends.
+
+    === PARADOX ===
+    This is recorded, and now it can't happen:
+      On Sunday morning, Bo found the flute.
+    The week comes apart, and no wish comes true.
+
+    """
+}
+
+test "a week of waits grants no wish" {
+  expect told_to(room_after(7, []), each(Traveler.all))
+    .ends_with("\n0 of 6 wishes came true. You passed each other like strangers.\n")
+}
+
+test "the story's last sentence goes by the score" {
+  (score, sentence) = each(
+    (1, "It was a careful week, but it was yours."),
+    (2, "It was a careful week, but it was yours."),
+    (3, "You'll both remember it, from different ends."),
+    (4, "You'll both remember it, from different ends."),
+    (5, "You very nearly had it all."),
+    (6, "It's perfect, whichever way it's read."),
+  )
+
+  // Monday is too short to use a keepsake that only the partner can mend.
+  deal = wishes.deal(1)
+  var dealt = deal.wishes
+  for at in score..6 {
+    dealt.of(Traveler.all[at / 3])[at % 3] = :use([Keepsake.locket, :flute][at / 3], :monday)
+  }
+
+  var room = samples.seated(dealt)
+  while room.game.ending() is none {
+    move = samples.next_move(room.game, deal.solution)
+    room.play(move.who, move.deed)
+  }
+
+  expect told_to(room, :forward).ends_with("\n{score} of 6 wishes came true. {sentence}\n")
+}
+
 expect point_of_view(view_of(room_after(0, []), :forward), :forward)
   == "\nAnn has recorded nothing.\n"
 

@@ -365,6 +365,21 @@ test "a shutdown doesn't wait for an idle player" {
   })
 }
 
+test "a shutdown tells both players that their game is saved, and closes their connections" {
+  with_server(() => {
+    _ = start_game()
+    since = checkpoint()
+    send_sigterm()
+    for connection in ["ann", "bo"] {
+      reply = write_bytes(connection, "", 1s)
+      expect reply.bytes().utf8_lossy() == "The server is stopping. Your game is saved.\n"
+      expect reply.is_closed()
+    }
+
+    expect since.exit_codes() == [0]
+  })
+}
+
 // ## Names
 
 const bad_name = "A name is one word of up to 20 characters, like Zoë, O'Neil or Anne-Marie.\n"

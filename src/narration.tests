@@ -81,6 +81,27 @@ test "a deja vu names the player's own event" {
     == "It would undo Sunday morning, when you found the locket."
 }
 
+test "a deja vu says when too few hours would be left, and the last one says that it's the last" {
+  var room = room_after(0, [])
+  for line in ["wait", "receive flute", "receive locket", "receive locket"] {
+    room.play(:forward, deed(line))
+  }
+
+  expect play(edit room, :forward, "receive locket") == Pair<List<Text>> {
+    forward: [
+      "Deja vu! You stop yourself just in time.",
+      "It would leave too few hours to prepare all that's been recorded.",
+      "That was the last warning for you both.",
+      "> Monday evening. What do you do?",
+    ],
+    backward: [
+      "Somewhere in the week, Ann has deja vu.",
+      "That was the last warning for you both.",
+      "> Sunday morning. What do you do?",
+    ],
+  }
+}
+
 test "both players are told of a paradox at once" {
   var room = room_after(4, flute_story)
   for _ in 0..3 { _ = play(edit room, :forward, "wait") }
@@ -200,6 +221,15 @@ fn hands(room: Room, reader: Traveler) -> List<Text> {
   screen = look(room, reader)
   told = screen.lines().filter(line => line.contains(" shows you ") or line.starts_with("You have"))
   told.map(line => "{line}")
+}
+
+test "keepsakes in hand are listed in the order of the table, whichever was found first" {
+  room = room_after(1, [
+    "monday morning forward: find fiddle",
+    "monday afternoon forward: find harmonica",
+    "monday evening forward: find flute",
+  ])
+  expect hands(room, :forward) == ["You have the harmonica, the flute and the fiddle."]
 }
 
 test "a keepsake that's been received has left the giver's hands" {

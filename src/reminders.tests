@@ -72,3 +72,16 @@ test "a player is reminded of a wish on its day" {
   expect wishes_due(view, :sunday) == "Today's the day: you wish to use the flute on Sunday.\n"
   expect wishes_due(view, :friday) == ""
 }
+
+test "the table of keepsakes gives each one's clues, and who mends it" {
+  expect keepsake_table(view_of(room_after(0, []), :backward)) == """
+               made of  mark     scent     mended by
+    harmonica  brass    swallow  cedar     Ann
+    flute      silver   moon     lavender  Ann
+    fiddle     walnut   rose     salt      Ann
+    spyglass   brass    moon     salt      you
+    locket     silver   rose     cedar     you
+    camera     walnut   swallow  lavender  you
+
+    """
+}

@@ -72,6 +72,20 @@ test "a keepsake to give, or one that the player can mend, may be found or recei
   })
 }
 
+test "a keepsake that's received twice has to be given away in between" {
+  with_game(() => {
+    _ = play_turn(bos: "receive locket\nwait\nwait")
+    _ = send("bo", "receive locket")
+    screen = send("bo", "look")
+    expect screen.contains("\nYou have the locket.\n")
+    expect tasks_in(screen) == ["give away the locket before Sunday morning"]
+
+    _ = send("bo", "give locket")
+    expect send("bo", "look")
+      == "\n=== Turn 2 of 7: Saturday ===\n> Saturday evening. What do you do?\n"
+  })
+}
+
 // ## While waiting
 
 const flute_task = "{heading}\n  receive the flute from Ann, mended, before Sunday morning\n"
