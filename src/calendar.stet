@@ -71,6 +71,13 @@ pub fn Traveler.hours_before(self, time: Time) -> Time {
   @time_after(time)  // Reversing the days twice puts them back.
 }
 
+// The turn in which a traveler lives that day, from 1 to 7.
+pub fn Traveler.turn_of(self, day: Day) -> Int {
+  @hours_before(time_of(day, :morning)) / hours_per_day + 1
+}
+
+expect Traveler.all.map(who => who.turn_of(:saturday)) == [6, 2]
+
 // The traveler who writes an hour first. They reach Thursday together, and take turns there.
 pub fn leader(time: Time) -> Traveler {
   is_forward = time < time_of(:thursday, :morning) or time == time_of(:thursday, :afternoon)

@@ -3,7 +3,7 @@ import ./calendar { Day, Traveler, day_of, hour_of, hours_per_week }
 import ./game { Ending }
 import ./history { Event }
 import ./keepsakes { Keepsake }
-import ./rooms { View }
+import ./rooms { Secrets, View }
 import ./wishes { Wish }
 import ./wording { paragraph }
 
@@ -38,12 +38,17 @@ pub fn point_of_view(view: View, who: Traveler) -> Text {
 
 fn sentence(view: View, event: Event) -> Text {
   partner = view.names.of(event.who.partner())
-  story = wording.story(event, :first_person, partner, view.dreams.of(event.who))
+  story = wording.story(event, :first_person, partner, secrets_of(view, event.who).dreams)
   match hour_of(event.time) {
     :morning => "I {story}."
     :afternoon => "Later I {story}."
     :evening => "That evening I {story}."
   }
+}
+
+fn secrets_of(view: View, who: Traveler) -> read Secrets {
+  if who == view.who { return view.own }
+  view.partners else panic("a partner's week is told only once the game is over")
 }
 
 fn keepsake_history(view: View, keepsake: Keepsake, ending: Ending) -> Text {
@@ -94,12 +99,13 @@ fn verdict(view: View) -> Text {
 }
 
 fn all_wishes(view: View) -> List<(Traveler, Wish)> {
-  partner_wishes = view.partner_wishes else panic("a chronicle is told only once the game is over")
-  view.wishes.map(wish => (view.who, wish)) + partner_wishes.map(wish => (view.who.partner(), wish))
+  [view.who, view.who.partner()].flat_map(
+    who => secrets_of(view, who).wishes.map(wish => (who, wish))
+  )
 }
 
 fn wish_line(view: View, who: Traveler, wish: Wish) -> Text {
-  mark = wording.dream_mark(wish, view.dreams.of(who))
+  mark = wording.dream_mark(wish, secrets_of(view, who).dreams)
   "{view.names.of(who)} wished {wording.wish(wish, view.names.of(who.partner()))}.{mark}"
 }
 

@@ -1,6 +1,6 @@
 // A dream spends an hour on one of the dreamer's wishes. The week records that hour as a wait, so
 // no other rule knows of dreams.
-import ./calendar { Time, Traveler, days_per_week, hours_per_day }
+import ./calendar { Time, Traveler, day_of, days_per_week }
 import ./refusal { Refusal }
 import ./wishes { Wish }
 
@@ -12,9 +12,7 @@ pub type WishNumber = Int where 1 <= it <= 3
 pub data Dream { time: Time, wish: Wish }
 
 // The turn in which it's dreamed, from 1 to 7.
-pub fn Dream.turn(self, dreamer: Traveler) -> Int {
-  dreamer.hours_before(@time) / hours_per_day + 1
-}
+pub fn Dream.turn(self, dreamer: Traveler) -> Int { dreamer.turn_of(day_of(@time)) }
 
 // Why a traveler who may wait in that hour can't dream in it, after their earlier dreams.
 pub fn Dream.refusal(self, dreamer: Traveler, earlier: [Dream]) -> Refusal? {

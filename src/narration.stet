@@ -30,9 +30,8 @@ pub fn opening(view: View) -> Text {
 pub fn scene(view: View) -> Text {
   if view.ending is some(ending) { return chronicle.tell(view, ending) }
 
-  turns = view.game.turns_finished()
   today = view.game.today(view.who)
-  var text = "\n=== Turn {turns + 1} of {days_per_week}: {today.title} ===\n"
+  var text = "\n=== Turn {view.turn} of {days_per_week}: {today.title} ===\n"
   text.add(reminders.last_nights_dreams(view))
   if reminders.diary_page(view, today) is some(page) { text.add(page) }
   if view.game.hour_today(view.who) is some(now) {
@@ -60,13 +59,11 @@ pub fn news(before: View, view: View) -> Text {
 
   for lived in earlier.hours_lived(view.who)..game.hours_lived(view.who) {
     event = game.week.event(view.who.time_after(lived), view.who) else panic("that hour was lived")
-    story = wording.story(event, :second_person, view.partner_name(), view.dreams.of(view.who))
+    story = wording.story(event, :second_person, view.partner_name(), view.own.dreams)
     text.add("You {story}.\n")
   }
 
-  if view.ending != before.ending or game.turns_finished() != earlier.turns_finished() {
-    return text + scene(view)
-  }
+  if view.ending != before.ending or view.turn != before.turn { return text + scene(view) }
 
   if text.is_empty() and prompt(view) == prompt(before) { "" } else { text + prompt(view) }
 }
@@ -76,7 +73,7 @@ pub fn news(before: View, view: View) -> Text {
 pub fn status(view: View) -> Text {
   if view.ending is not none { return "{Refusal.game_over.message}\n" }
 
-  "Turn {view.game.turns_finished() + 1} of {days_per_week}.\n"
+  "Turn {view.turn} of {days_per_week}.\n"
     + progress(view, view.who)
     + progress(view, view.who.partner())
     + warnings_left(view.game.deja_vus_left())

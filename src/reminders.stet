@@ -12,9 +12,9 @@ import ./rooms { View }
 import ./wording { paragraph }
 
 pub fn own_wishes(view: View) -> Text {
-  (partner, dreamed) = (view.partner_name(), view.dreams.of(view.who))
+  (partner, dreamed) = (view.partner_name(), view.own.dreams)
   var list = ""
-  for at, wish in view.wishes {
+  for at, wish in view.own.wishes {
     list.add("  {at + 1}. {wording.wish(wish, partner)}{wording.dream_mark(wish, dreamed)}\n")
   }
 
@@ -23,7 +23,7 @@ pub fn own_wishes(view: View) -> Text {
 }
 
 pub fn wishes_due(view: View, today: Day) -> Text {
-  due = view.wishes.filter(wish => wish is :use(_, day) | :give(_, day) and day == today)
+  due = view.own.wishes.filter(wish => wish is :use(_, day) | :give(_, day) and day == today)
   due.map(wish => "Today's the day: you wish {wording.wish(wish, view.partner_name())}.\n").join("")
 }
 
@@ -47,12 +47,11 @@ pub fn diary_page(view: View, day: Day) -> Text? {
   // Once it has, there's a page just if it comes after Thursday in the reader's week.
   claim if has_reached(view, day) { (result is not none) == (days_before(view.who, day) > 3) }
 
-  morning = calendar.time_of(day, :morning)
-  hours_before = view.who.hours_before(morning)
-  is_reached = hours_before / calendar.hours_per_day < view.turn()
-  if not is_reached or view.who.partner().hours_before(morning) >= hours_before { return none }
+  turn = view.who.turn_of(day)
+  if turn > view.turn or view.who.partner().turn_of(day) >= turn { return none }
 
-  dreamed = view.dreams.of(view.who.partner())
+  // The partner lived that day in an earlier turn, so its dreams have arrived.
+  dreamed = view.arrived_dreams
   lines = view.game.week.events()
     .filter(event => event.who != view.who and calendar.day_of(event.time) == day)
     .map(event => "  {hour_of(event.time).name.pad_end(11)}\"{wording.hint(event, dreamed)}\"\n")
@@ -80,13 +79,12 @@ pub fn diary(view: View) -> Text {
     pages.push("You haven't reached a day that {view.partner_name()} lived first.\n")
   }
 
-  pages.join("") + retell(view, view.arrived_dreams())
+  pages.join("") + retell(view, view.arrived_dreams)
 }
 
 // The dreams that arrived as this turn began.
 pub fn last_nights_dreams(view: View) -> Text {
-  last_turn = view.game.turns_finished()
-  retell(view, view.arrived_dreams().filter(dream => dream.turn(view.who.partner()) == last_turn))
+  retell(view, view.arrived_dreams.filter(dream => dream.turn(view.who.partner()) == view.turn - 1))
 }
 
 fn retell(view: View, arrived: [Dream]) -> Text {

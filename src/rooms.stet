@@ -182,71 +182,73 @@ pub spec fn Room.has_dreams_after(self, earlier: Room, who: Traveler, move: Move
     and @dreams.of(who.partner()) == earlier.dreams.of(who.partner())
 }
 
-// What one player's screen is made from.
-pub data View {
-  who: Traveler,
-  names: Pair<Text>,
-  game: Game,
-  ending: Ending?,  // worked out once, since it takes a search
-  wishes: List<Wish>,
-  partner_wishes: List<Wish>?,  // none until the game is over
-  dreams: Pair<List<Dream>>,    // Until then, the partner's are only those that have arrived.
+// ## What a player may see
+
+// What a player keeps to themselves until the game is over.
+pub data Secrets { wishes: List<Wish>, dreams: List<Dream> }
+
+fn Room.secrets_of(self, who: Traveler) -> Secrets {
+  Secrets { wishes: @wishes.of(who), dreams: @dreams.of(who) }
+}
+
+// What one player's screens are made from. They take the turn, and the dreams that have arrived,
+// from here, since only `Room.view` decides those.
+pub type View {
+  pub readonly who: Traveler,
+  pub readonly names: Pair<Text>,
+  pub readonly game: Game,
+  pub readonly ending: Ending?,  // worked out once, since it takes a search
+  pub readonly turn: Int,        // the last to have begun, from 1 to 7
+  pub readonly own: Secrets,
+  pub readonly partners: Secrets?,           // none until the game is over
+  pub readonly arrived_dreams: List<Dream>,  // the partner's, from the turns before this one
+}
+  claim @turn == last_turn_begun(@game, @ending)
+
+// A paradox on a turn's last move finishes that turn, but the next never begins.
+fn last_turn_begun(game: Game, ending: Ending?) -> Int {
+  if ending is none { game.turns_finished() + 1 } else { game.last_turn_played() }
 }
 
 pub fn View.partner_name(self) -> Str { @names.of(@who.partner()) }
 
 // As far as the reader may know: a partner's dream is secret, and isn't counted, until it arrives.
-pub fn View.dreams_left(self, who: Traveler) -> Int { max_dreams - @dreams.of(who).size }
-
-// The last turn to have begun, from 1 to 7. A paradox on a turn's last move finishes that turn, but
-// the next never begins.
-pub fn View.turn(self) -> Int {
-  if @ending is none { @game.turns_finished() + 1 } else { @game.last_turn_played() }
-}
-
-// The partner's dreams from the turns before this one.
-pub fn View.arrived_dreams(self) -> List<Dream> {
-  turn = @turn()
-  @dreams.of(@who.partner()).filter(dream => dream.turn(@who.partner()) < turn)
+pub fn View.dreams_left(self, who: Traveler) -> Int {
+  max_dreams - if who == @who { @own.dreams.size } else { @arrived_dreams.size }
 }
 
 // Returns none until both seats are taken.
 pub fn Room.view(self, who: Traveler) -> View? {
-  claim if result is some(view) { view.game == @game and view.ending == @game.ending() }
-
   claim (result is none) == (@free_seat() is not none)
   claim if result is some(view) {
     view.who == who
-      and (view.partner_wishes is none or view.partner_wishes == @wishes.of(who.partner()))
+      and view.game == @game
+      and view.ending == @game.ending()
+      and view.own == Secrets { wishes: @wishes.of(who), dreams: @dreams.of(who) }
   }
 
-  // **Private wishes.**
+  // **Private until the game is over,** apart from the dreams of the turns that are finished.
   claim if result is some(view) {
-    view.wishes == @wishes.of(who) and (view.partner_wishes is none) == (@game.ending() is none)
-  }
-
-  // **A dream is private until its turn is over.**
-  claim if result is some(view) {
-    view.dreams.of(who) == @dreams.of(who)
-      and view.dreams.of(who.partner()) == @dreams_up_to(
-        who.partner(),
-        if view.ending is none { @game.turns_finished() } else { 7 },
-      )
+    partner = who.partner()
+    if @game.ending() is none {
+      view.partners is none
+        and view.arrived_dreams == @dreams_up_to(partner, @game.turns_finished())
+    } else {
+      view.partners == Secrets { wishes: @wishes.of(partner), dreams: @dreams.of(partner) }
+    }
   }
 
   ending = @game.ending()
-  partner_dreams = @dreams.of(who.partner()).filter(dream => {
-    ending is not none or dream.turn(who.partner()) <= @game.turns_finished()
-  })
-
+  turn = last_turn_begun(@game, ending)
   View {
     who,
     names: Pair { forward: (try @seats.forward).name, backward: (try @seats.backward).name },
     game: @game,
     ending,
-    wishes: @wishes.of(who),
-    partner_wishes: if ending is none { none } else { @wishes.of(who.partner()) },
-    dreams: Pair.from(who, @dreams.of(who), partner_dreams),
+    turn,
+    own: @secrets_of(who),
+    partners: if ending is none { none } else { @secrets_of(who.partner()) },
+    arrived_dreams: @dreams.of(who.partner()).filter(dream => dream.turn(who.partner()) < turn),
   }
 }
 

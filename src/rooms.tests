@@ -29,9 +29,9 @@ test "the week doesn't begin until both seats are taken" {
 }
 
 test "the partner's wishes come into view when the game is over" {
-  expect view_of(room_after(6, []), :forward).partner_wishes is none
+  expect view_of(room_after(6, []), :forward).partners is none
   over = room_after(7, [])
-  expect view_of(over, :forward).partner_wishes == view_of(over, :backward).wishes
+  expect view_of(over, :forward).partners == view_of(over, :backward).own
 }
 
 // `sit` won't seat namesakes, so this fills the seat by hand, as a slip in later code might.

@@ -47,18 +47,19 @@ fn dreams_in(page: Str) -> List<Text> {
 
 // Reads back all that a player is shown of the dreamer's dreams, in that turn.
 fn expect_dreams_as_in_model(room: Room, dreamer: Traveler, dreamed: [Dreamed], turn: Int) {
-  (own, partners) = (view_of(room, dreamer), view_of(room, dreamer.partner()))
-  name = own.names.of(dreamer)
+  (view, partners) = (view_of(room, dreamer), view_of(room, dreamer.partner()))
+  name = view.names.of(dreamer)
   arrived = dreamed.filter(dream => dream.lived / 3 + 2 <= turn)
-  fresh = dreamed.filter(dream => dream.lived / 3 + 2 == turn and own.ending is none)
+  fresh = dreamed.filter(dream => dream.lived / 3 + 2 == turn and view.ending is none)
   for (topic, expected) in [(Topic.diary, arrived), (Topic.look, fresh)] {
     expect dreams_in(show(partners, topic))
-      == expected.map(dream => model.dream_words(dream, name, own.wishes))
+      == expected.map(dream => model.dream_words(dream, name, view.own.wishes))
   }
 
-  expect show(own, :wishes).lines()[1..4].map(line => line.ends_with(" (dreamed of)"))
+  expect show(view, :wishes).lines()[1..4].map(line => line.ends_with(" (dreamed of)"))
     == [1, 2, 3].map(number => dreamed.any(dream => dream.number == number))
-  expect show(own, :wishes).ends_with("Dreams left: {2 - dreamed.size}.\n") == (own.ending is none)
+  expect show(view, :wishes).ends_with("Dreams left: {2 - dreamed.size}.\n")
+    == (view.ending is none)
 }
 
 // How the game ended, and its score.
