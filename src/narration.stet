@@ -2,11 +2,12 @@
 import ./calendar { Time, Traveler, day_of, days_per_week }
 import ./chronicle
 import ./game { DejaVu }
+import ./hands
 import ./history { Event }
-import ./meeting
 import ./refusal { Refusal }
 import ./reminders
 import ./rooms { View }
+import ./task_list
 import ./wording { paragraph }
 
 // All that a player needs when they arrive, or come back.
@@ -34,19 +35,12 @@ pub fn scene(view: View) -> Text {
   var text = "\n=== Turn {view.turn} of {days_per_week}: {today.title} ===\n"
   text.add(reminders.last_nights_dreams(view))
   if reminders.diary_page(view, today) is some(page) { text.add(page) }
-  if view.game.hour_today(view.who) is some(now) {
-    if meeting.seen_by(view.game, view.who) is some(seen) {
-      text.add("This is the one day that you live together. You take turns to lead an hour.\n")
-      text.add(reminders.both_pockets(view, seen))
-    } else {
-      text.add(reminders.pockets(view, now))
-    }
 
-    text.add(reminders.wishes_due(view, today))
-  } else {
-    text.add(reminders.task_list(view))
-  }
-
+  // A player who has finished the day is shown their tasks, but no hands or wishes.
+  now = view.game.hour_today(view.who)
+  if now is some(time) { text.add(hands.tell(view, time)) }
+  text.add(task_list.tell(view))
+  if now is not none { text.add(reminders.wishes_due(view, today)) }
   text + prompt(view)
 }
 

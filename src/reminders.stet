@@ -1,15 +1,11 @@
-// What a player knows and may want to read again: their wishes, their partner's diary, the
-// keepsakes and what they still have to arrange.
-part proofs/tasks
-
+// What a player knows and may want to read again: their wishes, their partner's diary and the
+// keepsakes.
 import unicode
-import ./calendar { Day, Time, Traveler, hour_of }
+import ./calendar { Day, Traveler, hour_of }
 import ./dreams { Dream }
-import ./history { Event, History }
-import ./keepsakes { Keepsake, Verb }
-import ./meeting { Meeting }
+import ./keepsakes { Keepsake }
 import ./rooms { View }
-import ./wording { paragraph }
+import ./wording
 
 pub fn own_wishes(view: View) -> Text {
   (partner, dreamed) = (view.partner_name(), view.own.dreams)
@@ -89,121 +85,4 @@ pub fn last_nights_dreams(view: View) -> Text {
 
 fn retell(view: View, arrived: [Dream]) -> Text {
   arrived.map(dream => wording.dream(dream, view.partner_name())).join("")
-}
-
-// ## Pockets and loose ends
-
-// Something that a traveler's deed takes for granted, and that their earlier deeds don't yet
-// explain.
-data LooseEnd { need: Need, keepsake: Keepsake, deadline: Time }
-
-type Need = get | get_mended | mend | use | part_with
-
-fn LooseEnd.task(self, partner: Str) -> Text {
-  thing = "the {@keepsake.name}"
-  deed: Text = match @need {
-    :get => "find or receive {thing}"
-    :get_mended => "receive {thing} from {partner}, mended,"
-    :mend => "mend {thing}"
-    :use => "use {thing}"
-    :part_with => "give away {thing}"
-  }
-
-  "{deed} before {wording.when(@deadline)}"
-}
-
-fn loose_ends(week: History, who: Traveler) -> List<LooseEnd> {
-  // **No needless task.**
-  claim if week.is_lived_in_order(who) {
-    every end in result { is_unavoidable(end, week, who) }
-  }
-
-  var ends = List<LooseEnd>()
-  for deadline in 0..calendar.hours_per_week {
-    some(:handle(verb, keepsake)) = week.deed(deadline, who) else continue
-    spec earlier = ends
-    is_carried = week.carries(who, keepsake, deadline)
-    is_mender = keepsake.mender == who
-    if is_carried and verb is :find | :receive {
-      ends.push(LooseEnd { need: :part_with, keepsake, deadline })
-    }
-
-    if not is_carried and verb.needs_it_in_hand() {
-      need: Need = if verb is :use and not is_mender { :get_mended } else { :get }
-      ends.push(LooseEnd { need, keepsake, deadline })
-    }
-
-    if verb is :use
-        and is_mender
-        and last_of([:mend, :use], week, who, keepsake, deadline) != :mend {
-      ends.push(LooseEnd { need: :mend, keepsake, deadline })
-    }
-
-    // If it changed hands between two mends, the partner may be the one who used it.
-    if verb is :mend and last_of(Verb.all, week, who, keepsake, deadline) == :mend {
-      ends.push(LooseEnd { need: :use, keepsake, deadline })
-    }
-
-    prove every end in ends[earlier.size..], finished: History {
-      if finished.finishes(week) and week.is_lived_in_order(who) {
-        is_done(end.need, keepsake, deadline, week, finished, who)
-      }
-    } by {
-      a_deed_has_its_causes(week, finished, who, verb, keepsake, deadline)
-    }
-  }
-
-  ends
-}
-
-// Which of those verbs a traveler last did to a keepsake, before that hour of the calendar.
-fn last_of(verbs: [Verb], week: History, who: Traveler, keepsake: Keepsake, now: Time) -> Verb? {
-  decreases now
-  claim every verb in verbs {
-    (result == verb) == any time in 0..now {
-      week.verb(time, who, keepsake) == verb and every later in time + 1..now {
-        not (week.verb(later, who, keepsake) is some(other) and verbs.has(other))
-      }
-    }
-  }
-
-  if now == 0 { return none }
-  if week.verb(now - 1, who, keepsake) is some(verb) and verbs.has(verb) { return verb }
-  last_of(verbs, week, who, keepsake, now - 1)
-}
-
-pub fn task_list(view: View) -> Text {
-  ends = loose_ends(view.game.week, view.who)
-  if ends.is_empty() { return "" }
-
-  lines = ends.map(end => "  {end.task(view.partner_name())}\n")
-  "For your own story to hold, you still have to:\n{lines.join("")}"
-}
-
-// Apart, a traveler knows only what their own deeds tell them.
-pub fn pockets(view: View, now: Time) -> Text {
-  carried = Keepsake.all.filter(keepsake => view.game.week.carries(view.who, keepsake, now))
-  own_pockets(view, carried)
-}
-
-// Face to face, each also sees what the other has and needs.
-pub fn both_pockets(view: View, seen: Meeting) -> Text {
-  partner_pockets(view, seen.hands.of(view.who.partner()), seen.sought)
-    + own_pockets(view, seen.hands.of(view.who))
-}
-
-fn own_pockets(view: View, carried: [Keepsake]) -> Text {
-  hands: Text = if carried.is_empty() { "" } else { paragraph("You have {listed(carried)}.") }
-  hands + task_list(view)
-}
-
-fn partner_pockets(view: View, carried: [Keepsake], needed: [Keepsake]) -> Text {
-  longing: Text = if needed.is_empty() { "" } else { ", and is looking for {listed(needed)}" }
-  paragraph("{view.partner_name()} shows you {listed(carried)}{longing}.")
-}
-
-fn listed(things: [Keepsake]) -> Text {
-  var names = things.map(keepsake => "the {keepsake.name}")
-  last = names.pop() else return "two empty hands"
-  if names.is_empty() { last } else { "{names.join(", ")} and {last}" }
 }

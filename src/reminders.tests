@@ -1,4 +1,4 @@
-import ./samples { flute_story, history_of, room_after, view_of }
+import ./samples { flute_story, room_after, view_of }
 
 test "a diary's page opens when its day is reached, and not before" {
   who = each(Traveler.all)
@@ -20,46 +20,6 @@ test "a diary hints at an obligation without naming its keepsake" {
     `  morning    "I wandered through the market."`,
     `  afternoon  "I ate plums on the quay."`,
     `  evening    "You put something that smelled of lavender into my hands."`,
-  ]
-}
-
-fn needs(events: [Str]) -> List<Need> {
-  loose_ends(history_of(events), :backward).map(end => end.need)
-}
-
-test "a loose end lasts until an earlier deed explains it" {
-  story = [
-    "sunday morning backward: use locket",
-    "friday morning backward: mend locket",
-    "thursday morning backward: receive locket",
-    "tuesday morning backward: find locket",
-    "tuesday evening backward: give locket",
-  ]
-  expect needs(story[..1]) == [:get, :mend]
-  expect needs(story[..2]) == [:get]
-  expect needs(story[..3]).is_empty()
-  expect needs(story[..4]) == [:part_with]
-  expect needs(story).is_empty()
-}
-
-fn thursday_pockets(view: View) -> Text {
-  both_pockets(view, meeting.seen_by(view.game, view.who) else panic("it isn't Thursday"))
-}
-
-test "on Thursday each sees what the other has and needs" {
-  room = room_after(3, [
-    "monday morning forward: find flute",
-    "monday evening forward: find locket",
-    "sunday morning backward: use flute",
-  ])
-  expect thursday_pockets(view_of(room, :forward)).lines() == [
-    "Bo shows you two empty hands, and is looking for the flute.",
-    "You have the flute and the locket.",
-  ]
-  expect thursday_pockets(view_of(room, :backward)).lines() == [
-    "Ann shows you the flute and the locket.",
-    "For your own story to hold, you still have to:",
-    "  receive the flute from Ann, mended, before Sunday morning",
   ]
 }
 

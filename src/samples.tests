@@ -4,6 +4,7 @@ import ./calendar { Day, Hour, Pair, Traveler }
 import ./game { Game }
 import ./history { Event, History }
 import ./keepsakes { Deed, Keepsake, Verb, all_deeds }
+import ./narration
 import ./paradox
 import ./rooms { Room, View }
 import ./wishes { Wish }
@@ -136,3 +137,5 @@ pub fn wayward_move(edit rng: random.Rng, room: Room, plan: History) -> Event {
 }
 
 pub fn view_of(room: Room, who: Traveler) -> View { room.view(who) else panic("a seat is empty") }
+
+pub fn look(room: Room, reader: Traveler) -> Text { narration.scene(view_of(room, reader)) }

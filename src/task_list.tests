@@ -1,8 +1,7 @@
 // Reads the list of what a player still has to do, from their screen.
 import random
 import server/scenarios
-import ./calendar { Time, Traveler }
-import ./keepsakes { Deed, Keepsake, Verb, all_deeds }
+import ./keepsakes { Deed, all_deeds }
 import ./model
 import ./narration
 import ./players { idle, idle_day, play_turn, resume, send, with_game }
@@ -19,8 +18,25 @@ fn tasks_in(screen: Str) -> List<Text> {
   below.lines().filter_map(line => line.strip_prefix("  ")).map(task => "{task}")
 }
 
-fn tasks_of(room: Room, who: Traveler) -> List<Text> {
-  tasks_in(narration.scene(view_of(room, who)))
+fn tasks_of(room: Room, who: Traveler) -> List<Text> { tasks_in(samples.look(room, who)) }
+
+fn kinds_listed(events: [Str]) -> List<TaskKind> {
+  open_tasks(samples.history_of(events), :backward).map(task => task.kind)
+}
+
+test "a task is listed until an earlier deed explains it" {
+  story = [
+    "sunday morning backward: use locket",
+    "friday morning backward: mend locket",
+    "thursday morning backward: receive locket",
+    "tuesday morning backward: find locket",
+    "tuesday evening backward: give locket",
+  ]
+  expect kinds_listed(story[..1]) == [:get, :mend]
+  expect kinds_listed(story[..2]) == [:get]
+  expect kinds_listed(story[..3]).is_empty()
+  expect kinds_listed(story[..4]) == [:part_with]
+  expect kinds_listed(story).is_empty()
 }
 
 test "a keepsake that's mended twice in a row has to be used in between" {
@@ -142,11 +158,11 @@ test "until the game is over, look and resume list all that a player's own deeds
 // ## Following the list
 
 // Any one of the verbs does it.
-data Task { verbs: List<Verb>, deadline: Time }
+data ListedTask { verbs: List<Verb>, deadline: Time }
 
-fn read_task(line: Str) -> Task {
+fn read_task(line: Str) -> ListedTask {
   [.., day, hour] = line.words().list() else panic("no deadline")
-  Task {
+  ListedTask {
     verbs: line.words().filter_map(word => Verb.from_name(word)),
     deadline: samples.event("{day.lower_ascii()} {hour} backward: wait").time,
   }

@@ -1,18 +1,18 @@
 // Proves that the list asks only for what has to be done.
-part of reminders
+part of task_list
 
 // However the week is finished without a paradox, the traveler does that task before its deadline,
 // in an hour that they have yet to record.
-spec fn is_unavoidable(end: LooseEnd, week: History, who: Traveler) -> Bool {
+spec fn is_unavoidable(task: Task, week: History, who: Traveler) -> Bool {
   every finished: History {
     if finished.finishes(week) {
-      is_done(end.need, end.keepsake, end.deadline, week, finished, who)
+      is_done(task.kind, task.keepsake, task.deadline, week, finished, who)
     }
   }
 }
 
 spec fn is_done(
-  need: Need,
+  kind: TaskKind,
   keepsake: Keepsake,
   deadline: Time,
   week: History,
@@ -20,7 +20,7 @@ spec fn is_done(
   who: Traveler,
 ) -> Bool {
   any time in 0..deadline {
-    week.deed(time, who) is none and match (need, finished.verb(time, who, keepsake)) {
+    week.deed(time, who) is none and match (kind, finished.verb(time, who, keepsake)) {
       (:get, some(:find | :receive)) => true
       (:get_mended, some(:receive)) => finished.replay(keepsake, time) == :whole(who.partner())
       (:mend, some(:mend)) | (:use, some(:use)) | (:part_with, some(:give)) => true
