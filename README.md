@@ -151,7 +151,7 @@ Paradoxes, the search and the scoring of wishes are also compared with the slow 
 | game, wishes, refusal | Turns, deja vu, endings, the deal, and reasons to refuse a line |
 | dreams | What a dream is, and when one is refused |
 | meeting | Who has and needs what on Thursday |
-| wording, reminders, narration, chronicle, manual | What players read |
+| wording, narration, diary, hands, task_list, wish_list, keepsake_table, chronicle, manual | What players read |
 | names, rooms, state | What a player may be called, seats and keys, and the store |
 | secrecy, proofs/foresight, proofs/tasks | Proofs that wishes and dreams stay secret, that the search is right, and that no task is needless |
 | commands, lobby, talk, main | The connection and the server |

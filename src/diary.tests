@@ -1,11 +1,33 @@
-// Reads which pages of the partner's diary are open.
 import server/scenarios
-import ./calendar { Traveler }
 import ./players { idle, idle_day, owe_the_flute, receive, send, with_game }
-import ./reminders
-import ./samples { deed, room_after, view_of }
+import ./samples { deed, flute_story, room_after, view_of }
 
 with scenarios
+
+test "a diary's page opens when its day is reached, and not before" {
+  who = each(Traveler.all)
+  turns = each(0..=7)
+  view = view_of(room_after(turns, []), who)
+  open = Day.all.filter(day => page(view, day) is not none)
+  expected: List<Day> = if who is :forward {
+    [Day.friday, :saturday, :sunday].first_items(max(turns - 3, 0))
+  } else {
+    [Day.monday, :tuesday, :wednesday].last_items(max(turns - 3, 0))
+  }
+
+  expect open == expected
+}
+
+test "a diary hints at an obligation without naming its keepsake" {
+  expect tell(view_of(room_after(4, flute_story), :forward)).lines() == [
+    "From Bo's diary for Friday:",
+    `  morning    "I wandered through the market."`,
+    `  afternoon  "I ate plums on the quay."`,
+    `  evening    "You put something that smelled of lavender into my hands."`,
+  ]
+}
+
+// ## After a paradox
 
 const four_waits = "wait\nwait\nwait\nwait"
 
@@ -55,8 +77,8 @@ test "whoever causes a paradox, in whichever hour, both diaries stay as they wer
     }
   }
 
-  before = Traveler.all.map(reader => reminders.diary(view_of(room, reader)))
+  before = Traveler.all.map(reader => tell(view_of(room, reader)))
   for _ in 0..4 { room.play(loser, deed("find flute")) }
   expect room.game.ending() is some(:paradox(_))
-  expect Traveler.all.map(reader => reminders.diary(view_of(room, reader))) == before
+  expect Traveler.all.map(reader => tell(view_of(room, reader))) == before
 }

@@ -1,14 +1,30 @@
 // Tells a player where they are, and what has happened since they last looked.
 import ./calendar { Time, Traveler, day_of, days_per_week }
 import ./chronicle
+import ./commands { Topic }
+import ./diary
 import ./game { DejaVu }
 import ./hands
 import ./history { Event }
+import ./keepsake_table
 import ./refusal { Refusal }
-import ./reminders
 import ./rooms { View }
 import ./task_list
+import ./wish_list
 import ./wording { paragraph }
+
+// The page that a player asked for.
+pub fn show(view: View, topic: Topic) -> Text {
+  match topic {
+    :look => scene(view)
+    :status => status(view)
+    :wishes => wish_list.tell(view)
+    :keepsakes => keepsake_table.tell(view)
+    :diary => diary.tell(view)
+    :week if view.ending is some(ending) => chronicle.tell(view, ending)
+    :week => chronicle.point_of_view(view, view.who)
+  }
+}
 
 // All that a player needs when they arrive, or come back.
 pub fn opening(view: View) -> Text {
@@ -25,7 +41,7 @@ pub fn opening(view: View) -> Text {
     + "Each hour, you find, mend, use, give or receive a keepsake, or wait.\n"
     + "Twice a game, you may dream of a wish instead, so that your partner can help.\n"
     + "If this is your first game, type rules.\n\n"
-    + "{reminders.keepsake_table(view)}\n{reminders.own_wishes(view)}{warnings}{scene(view)}"
+    + "{keepsake_table.tell(view)}\n{wish_list.tell(view)}{warnings}{scene(view)}"
 }
 
 pub fn scene(view: View) -> Text {
@@ -33,14 +49,14 @@ pub fn scene(view: View) -> Text {
 
   today = view.game.today(view.who)
   var text = "\n=== Turn {view.turn} of {days_per_week}: {today.title} ===\n"
-  text.add(reminders.last_nights_dreams(view))
-  if reminders.diary_page(view, today) is some(page) { text.add(page) }
+  text.add(diary.last_nights_dreams(view))
+  if diary.page(view, today) is some(page) { text.add(page) }
 
   // A player who has finished the day is shown their tasks, but no hands or wishes.
   now = view.game.hour_today(view.who)
   if now is some(time) { text.add(hands.tell(view, time)) }
   text.add(task_list.tell(view))
-  if now is not none { text.add(reminders.wishes_due(view, today)) }
+  if now is not none { text.add(wish_list.due_on(view, today)) }
   text + prompt(view)
 }
 
@@ -64,7 +80,7 @@ pub fn news(before: View, view: View) -> Text {
 
 // ## Where both players stand
 
-pub fn status(view: View) -> Text {
+fn status(view: View) -> Text {
   if view.ending is not none { return "{Refusal.game_over.message}\n" }
 
   "Turn {view.turn} of {days_per_week}.\n"

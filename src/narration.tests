@@ -277,7 +277,7 @@ test "wishes are called secret exactly while the partner's screen leaves them ou
   var rng = random.new(seed), room = seated(deal.wishes)
   loop {
     view = view_of(room, reader)
-    told = opening(view) + reminders.own_wishes(view)
+    told = opening(view) + wish_list.tell(view)
     is_out = look(room, reader.partner()).contains("{view.names.of(reader)} wished to")
     expect told.contains("can't see") == not is_out
     if view.ending is not none { return }

@@ -4,13 +4,11 @@ import net
 import tasks
 import server/listener
 import server/rules
-import ./chronicle
-import ./commands { Topic }
+import ./commands
 import ./manual
 import ./lobby
 import ./narration
 import ./refusal { Refusal }
-import ./reminders
 import ./rooms { View }
 import ./state { database }
 
@@ -108,23 +106,11 @@ fn Session.respond(edit self, connection: listener.Connection, line: Str) -> Tex
     }
     :show(topic) => {
       key = @key else fail Refusal.not_seated
-      if @shown is some(view) { show(view, topic) } else { lobby.invitation(key) }
+      if @shown is some(view) { narration.show(view, topic) } else { lobby.invitation(key) }
     }
     :help => manual.help
     :rules => manual.rules
     :quit => none
-  }
-}
-
-fn show(view: View, topic: Topic) -> Text {
-  match topic {
-    :look => narration.scene(view)
-    :status => narration.status(view)
-    :wishes => reminders.own_wishes(view)
-    :keepsakes => reminders.keepsake_table(view)
-    :diary => reminders.diary(view)
-    :week if view.ending is some(ending) => chronicle.tell(view, ending)
-    :week => chronicle.point_of_view(view, view.who)
   }
 }
 

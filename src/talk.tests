@@ -1,6 +1,8 @@
 import random
 import ./calendar { Pair, Traveler }
+import ./commands { Topic }
 import ./model { Dreamed }
+import ./narration { show }
 import ./rooms { Room }
 import ./samples { view_of }
 import ./wishes
