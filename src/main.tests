@@ -1,5 +1,4 @@
 // These tests run the real main on a simulated network, disk and clock.
-import fake_net
 import tasks
 import server/scenarios {
   checkpoint, kill, move_clock, power_loss, send_sigterm, set_disk_fault, start, stored_rows, wait,
@@ -7,56 +6,12 @@ import server/scenarios {
 }
 import ./calendar { Pair, Traveler }
 import ./game { Game }
+import ./players {
+  argument_of, guesser, home, receive, send, start_game, visit_from, with_server, without_wishes,
+}
 import ./samples
 
 with scenarios
-
-fn with_server(scenario: fn()) {
-  scenarios.run(main, settings: ["--listen", "127.0.0.1:8090"], scenario)
-}
-
-// Sends a line on the named connection, which stays open, and returns what arrives.
-fn send(connection: Str, line: Str) -> Text {
-  write_bytes(connection, "{line}\n", 10s).bytes().utf8_lossy()
-}
-
-fn receive(connection: Str) -> Text { write_bytes(connection, "", 1s).bytes().utf8_lossy() }
-
-// Two public addresses. The named connections come from a local one.
-const home = fake_net.nth_address(1)
-const guesser = fake_net.nth_address(3)
-
-// Connects from that address, sends one line and quits. Returns all that the server said.
-fn visit_from(address: Str, line: Str) -> Text {
-  fake_net.at(address)
-  :ok(socket) = Net.connect("127.0.0.1", scenarios.port) else panic("the server isn't listening")
-  _ = Net.write(socket, "{line}\nquit\n")
-
-  var told = List<u8>()
-  while Net.read(socket, edit told, 4096) is :ok(_) {}
-  told.utf8_lossy()
-}
-
-// Returns what the server told the player to type after that command.
-fn argument_of(command: Str, told: Str) -> Text {
-  found =
-    told.lines().last_where(line => line.starts_with("  {command} ")) else panic("no such line")
-  found.words().get(1) else panic("no argument")
-}
-
-// Whether there's a wish for today depends on the deal.
-fn without_wishes(told: Str) -> Text {
-  told.split('\n').filter(line => not line.starts_with("Today's the day")).join("\n")
-}
-
-// Seats "ann" on Monday and "bo" on Sunday, and returns their keys.
-fn start_game() -> (Text, Text) {
-  invitation = send("ann", "new Ann")
-  arrival = send("bo", "join {argument_of("join", invitation)} Bo")
-  expect arrival.ends_with("> Sunday morning. What do you do?\n")
-  expect receive("ann").ends_with("> Monday morning. What do you do?\n")
-  (argument_of("resume", invitation), argument_of("resume", arrival))
-}
 
 test "when two people take the same invitation at once, one gets the seat" {
   with_server(() => {

@@ -1,26 +1,25 @@
 // Plays twin games over real connections, and compares every byte that one of the players is sent.
 import random
-import server/scenarios { write_bytes }
+import server/scenarios
 import ./calendar { Pair }
 import ./commands { Topic }
 import ./game { Game }
 import ./keepsakes { all_deeds }
+import ./players { key_to, receive, send, serve_games }
 import ./samples
 
 with scenarios
 
 const codes: [Str] = ["real", "twin"]
 
-// Sends to the same seat of both games, and returns what each is told, less its own key.
-fn send(who: Traveler, lines: Str) -> List<Text> { codes.map(code => send_to(code, who, lines)) }
-
-fn send_to(code: Str, who: Traveler, lines: Str) -> Text {
+// Takes a seat, on a connection that's named by its key. Returns what's told, less the key.
+fn take_seat(code: Str, who: Traveler) -> Text {
   key = key_to(code, who)
-  write_bytes(key, lines.replace("KEY", key), 1s).bytes().utf8_lossy().replace(key, "KEY")
+  send(key, "resume {key}").replace(key, "KEY")
 }
 
 const questions: Text =
-  Topic.all.map(topic => "{topic.name}\n").join("") + "help\nrules\nnew Cy\nfind teapot\n"
+  Topic.all.map(topic => "{topic.name}\n").join("") + "help\nrules\nnew Cy\nfind teapot"
 
 fn are_alike(told: [Text]) -> Bool { told[0] == told[1] }
 
@@ -34,12 +33,12 @@ test "until the game is over, nothing that a player is sent depends on their par
   scenarios.run(
     () => serve_games(codes, deals),
     () => {
-      expect are_alike(send(reader, "resume KEY\n"))
-      expect not are_alike(send(reader.partner(), "resume KEY\n"))
+      expect are_alike(codes.map(code => take_seat(code, reader)))
+      expect not are_alike(codes.map(code => take_seat(code, reader.partner())))
 
       var rng = random.new(seed), mirror = Game()
       while mirror.ending() is none {
-        answers = send(reader, questions)
+        answers = codes.map(code => send(key_to(code, reader), questions))
         expect are_alike(answers) and answers[0].contains("Your wishes")
 
         // Some moves are out of turn, refused or warned of.
@@ -48,8 +47,13 @@ test "until the game is over, nothing that a player is sent depends on their par
         if rng.chance(0.1) { move.who = move.who.partner() }
         mirror.play(move.who, move.deed) catch _ {}
 
-        replies = send(move.who, samples.line_for(move.deed) + "\n")
-        told = if move.who == reader { replies } else { send(reader, "") }
+        replies = codes.map(code => send(key_to(code, move.who), samples.line_for(move.deed)))
+        told = if move.who == reader {
+          replies
+        } else {
+          codes.map(code => receive(key_to(code, reader)))
+        }
+
         expect are_alike(told) == (mirror.ending() is none)
       }
     },
@@ -82,7 +86,7 @@ test "a dream shows nothing until it arrives, and then nothing of the other wish
     () => serve_games(games, deals),
     () => {
       for game in games {
-        for who in Traveler.all { _ = send_to(game, who, "resume KEY\n") }
+        for who in Traveler.all { _ = take_seat(game, who) }
       }
 
       var mirror = Game()
@@ -93,9 +97,9 @@ test "a dream shows nothing until it arrives, and then nothing of the other wish
 
         is_dream = move.who == dreamer and move.time == dream_time
         told = games.map(game => {
-          line: Text = if is_dream and game != "waited" { "dream {at + 1}\n" } else { "wait\n" }
-          reply = send_to(game, move.who, line)
-          (if move.who == reader { reply } else { "" }) + send_to(game, reader, questions)
+          line: Text = if is_dream and game != "waited" { "dream {at + 1}" } else { "wait" }
+          reply = send(key_to(game, move.who), line)
+          (if move.who == reader { reply } else { "" }) + send(key_to(game, reader), questions)
         })
 
         expect told[0] == told[1]

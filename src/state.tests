@@ -1,37 +1,9 @@
-import server/listener
-import server/rate
-import server/rules
 import ./calendar { Pair }
 import ./samples
-import ./talk
 
-pub fn key_to(code: Str, who: Traveler) -> Text { "{code}-{who.name}" }
-
-// Like main, but with a game under each code. The real one deals at random, so a test can't choose
-// its wishes.
-pub fn serve_games(codes: [Str], deals: [Pair<List<wishes.Wish>>]) -> u8 {
-  with saved_state.Store = database.open_in("data"), rate.Rates = rate.Meter() {
-    database.upkeep().run(() => {
-      for at, code in codes {
-        if database.state().has_room(code) { continue }  // This is a restart.
-        var room = Room(deals[at])
-        room.sit(:forward, "Ann", key_to(code, :forward))
-        room.sit(:backward, "Bo", key_to(code, :backward))
-        database.change(rules.no_caller(), (state, tx) => state.save(code, room, tx.now))
-      }
-
-      _ = listener.serve(
-        "127.0.0.1",
-        8090,
-        talk.options,
-        _ => {},
-        connection => talk.handle_connection(edit connection),
-        talk.send_goodbye,
-      )
-    })
-  }
-
-  0
+// `State.save` is private, so that the program can't store a room of its own making. A test may.
+pub fn plant_room(edit state: State, code: Str, take room: Room, now: Moment) {
+  state.save(code, room, now)
 }
 
 test "the store refuses a change that rewrites an event" {
