@@ -134,7 +134,7 @@ The proofs take the store's tables and SHA-256 on trust. Most are about calls th
 - That `look` and `resume` show the whole list of tasks, and that it depends only on the player's own deeds. Drawn games are compared with a slow model.
 - That the list leaves nothing out. For all that the Sunday partner can do with one keepsake in two days, doing what's listed gives a story that the slow model allows, if the partner has time to help.
 - Which names are valid, and that none is invisible or can control a terminal: every character is tried, and every short order of letters, marks, apostrophes and hyphens. Also which names count as the same, that screens print a name as typed, and that a refused one isn't a wrong code.
-- That games saved under earlier rules for names can be resumed and finished. test/old_store and test/apostrophe_store are data folders that earlier servers wrote. Likewise test/turn_2_store has a game from before there were dreams, which resumes with two for each player.
+- That games saved under earlier rules for names can be resumed and finished. test/old_stores has data folders that earlier servers wrote. One has a game from before there were dreams, which resumes with two for each player.
 - Who mends which keepsake, the order of turns, and which reason a refusal gives.
 - All the text: hints, what a diary page says, the paradox's name, and the final story with its score. The stories of drawn games are read back, and compared with their records.
 - The server: reading commands, that the key it hands out is random and leads back to its game, players who act at once, limits, the slowing of wrong invitation codes, removing old games, and that a move which was reported survives a crash or a power failure.

@@ -1,10 +1,9 @@
 // These tests run the real main on a simulated network, disk and clock.
 import tasks
 import server/scenarios {
-  checkpoint, kill, move_clock, power_loss, send_sigterm, set_disk_fault, start, stored_rows, wait,
-  write_bytes, write_file,
+  checkpoint, move_clock, power_loss, send_sigterm, set_disk_fault, start, stored_rows, wait,
+  write_bytes,
 }
-import ./calendar { Pair, Traveler }
 import ./game { Game }
 import ./players {
   argument_of, guesser, home, receive, send, start_game, visit_from, with_server, without_wishes,
@@ -450,131 +449,5 @@ test "players in different games may share a name" {
     _ = start_game()
     code = argument_of("join", send("another bo", "new Bo"))
     expect send("another ann", "join {code} Ann").ends_with("> Sunday morning. What do you do?\n")
-  })
-}
-
-// ## Games that were saved when a name could be any letters
-
-// The server of commit a38a3da saved this data folder, and gave out the keys below. In its two full
-// games, Monday's partner has found the flute and Sunday's the locket.
-const old_store = embed "../test/old_store/"
-
-data OldSeat { name: Str, key: Str }
-
-const old_games: [Pair<OldSeat>] = [
-  Pair {
-    forward: OldSeat { name: "Sam", key: "c78af54cd8-e0176386c424a6aad03674eadcd752de" },
-    backward: OldSeat { name: "Sam", key: "c78af54cd8-b59f0edf109f2353af6f4503ffa56313" },
-  },
-  Pair {
-    forward: OldSeat { name: "\u{3164}", key: "9be27b01f7-3deb260bf47421250444352afd1e9935" },
-    backward: OldSeat { name: "Bo", key: "9be27b01f7-3798d6c3c5f740cd1c373a845e80f533" },
-  },
-]
-
-// Nobody has joined these players.
-const old_sam = OldSeat { name: "Sam", key: "73c9f01263-9c1c636d13a34fc143162882b71a0035" }
-const old_unseen = OldSeat { name: "\u{3164}", key: "e84e459d72-aa5ba92640f8ca69107e12849fd460ff" }
-
-// The server of commit d8c7a61 saved one more such game, whose names differ only in an apostrophe.
-const apostrophe_store = embed "../test/apostrophe_store/"
-
-const apostrophe_game = Pair {
-  forward: OldSeat { name: "O'Neil", key: "24fc08a253-e7736c974a6b20dc7a706255688472df" },
-  backward: OldSeat { name: "O\u{2bc}Neil", key: "24fc08a253-87395765db4f2568347cfdad72fd17be" },
-}
-
-fn with_store(files: [(Str, [u8])], scenario: fn()) {
-  with_server(() => {
-    kill()
-    for (name, contents) in files { write_file("data/{name}", contents) }
-    start([])
-    scenario()
-  })
-}
-
-test "an old game keeps its names and its record, and can be played to the end" {
-  (files, seats) =
-    each((old_store, old_games[0]), (old_store, old_games[1]), (apostrophe_store, apostrophe_game))
-  with_store(files, () => {
-    var mirror = Game()
-    for (who, thing) in [(Traveler.forward, "flute"), (Traveler.backward, "locket")] {
-      (own, partners) = (seats.of(who), seats.of(who.partner()))
-      expect send(who.name, "resume {own.key}").contains("and {partners.name}'s on ")
-      expect send(who.name, "week")
-        .contains("as {own.name} lived it ===\n{who.first_day}     I found the {thing} ")
-      samples.live(edit mirror, who, "find {thing}")
-    }
-
-    while mirror.ending() is none {
-      who = samples.next_move(mirror, mirror.week).who
-      mirror.play(who, :wait)
-      _ = send(who.name, "wait")
-    }
-
-    power_loss()
-    start([])
-    for who in Traveler.all {
-      story = send("{who.name} again", "resume {seats.of(who).key}")
-      expect story.contains("=== ONE HISTORY ===")
-      expect story.contains("{seats.forward.name} found the flute.")
-      expect story.contains("{seats.backward.name} found the locket.")
-    }
-  })
-}
-
-test "an old invitation is still good" {
-  waiting = each(old_sam, old_unseen)
-  with_store(old_store, () => {
-    code = argument_of("join", send("ann", "resume {waiting.key}"))
-    expect send("bo", "join {code} Bo").contains("and {waiting.name}'s on Monday.")
-    expect receive("ann").ends_with("> Monday morning. What do you do?\n")
-  })
-}
-
-test "an old invitation can't be taken under its sender's name" {
-  with_store(old_store, () => {
-    code = argument_of("join", send("ann", "resume {old_sam.key}"))
-    expect send("bo", "join {code} Sam").ends_with(name_taken)
-  })
-}
-
-// ## A game that was saved before there were dreams
-
-// The server of commit 68361e7 saved this data folder on Ann's Tuesday afternoon.
-const turn_2_store = embed "../test/turn_2_store/"
-const turn_2_ann = "f81bcefe40-341e27ce4eaf51d1010ce5f27e2334b6"
-const turn_2_bo = "f81bcefe40-7a2565df3efe568f18f12b58b01364f5"
-
-test "a game that was saved in turn 2 resumes with its record and wishes, and two dreams each" {
-  with_store(turn_2_store, () => {
-    expect send("ann", "resume {turn_2_ann}").ends_with("> Tuesday afternoon. What do you do?\n")
-    expect send("bo", "resume {turn_2_bo}").ends_with("> Saturday morning. What do you do?\n")
-    expect send("ann", "week").lines()[2..] == [
-      "Monday     I found the flute at the bottom of the linen chest. Later I watched",
-      "           the ferry come in. That evening I set two cups out, by habit.",
-      "Tuesday    I cut new pads for the flute.",
-    ]
-    expect send("bo", "week").lines()[2..] == [
-      "Sunday     I lay listening to the bells. Later I found the locket behind a",
-      "           drawer of the writing desk. That evening I left the lamp burning.",
-    ]
-    expect send("ann", "wishes").lines()[1..] == [
-      "  1. to use the camera on Tuesday",
-      "  2. to give Bo the harmonica, mended, on Thursday",
-      "  3. to have the locket, mended, when Sunday ends",
-      "Dreams left: 2.",
-    ]
-    expect send("bo", "wishes").lines()[1..] == [
-      "  1. to use the harmonica on Saturday",
-      "  2. to give Ann the locket, mended, on Saturday",
-      "  3. to have the flute, mended, when Sunday ends",
-      "Dreams left: 2.",
-    ]
-
-    _ = send("ann", "dream 3\nwait")
-    expect send("bo", "wait\nwait\nwait").contains(
-      "Friday ===\nYou dreamed that Ann ended the week with something marked with a rose, mended.\n"
-    )
   })
 }
