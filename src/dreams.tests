@@ -1,7 +1,9 @@
-// Plays games with dreams over the server's connections, with the same deal each time.
 import tasks
 import server/scenarios { power_loss, set_disk_fault, start }
-import ./players { idle, idle_day, owe_the_flute, play_turn, receive, resume, send, with_game }
+import ./players {
+  argument_of, idle, idle_day, owe_the_flute, play_turn, receive, resume, send, with_game,
+  with_server,
+}
 
 with scenarios
 
@@ -9,6 +11,19 @@ const dreamy_day = "dream 1\nwait\ndream 3"
 
 fn marked_lines(told: Str) -> List<Text> {
   told.lines().filter(line => line.contains("(dreamed of)")).map(line => "{line}")
+}
+
+test "a new player is told of dreams, and help and rules explain them" {
+  with_server(() => {
+    code = argument_of("join", send("ann", "new Ann"))
+    for first_screen in [send("bo", "join {code} Bo"), receive("ann")] {
+      expect first_screen.contains("you may dream of a wish")
+      expect first_screen.contains("\nDreams left: 2.\n")
+    }
+
+    expect send("ann", "help").contains("\n  dream 1|2|3 ")
+    expect send("ann", "rules").contains("dream 1, dream 2 or dream 3")
+  })
 }
 
 test "a dream spends an hour, which reads as one in the week, the diary and the final story" {

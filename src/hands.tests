@@ -1,8 +1,10 @@
 // Reads who has what, from a player's screen.
 import random
+import server/scenarios { power_loss, start }
 import ./calendar { Traveler, day_of }
 import ./keepsakes { Deed, all_deeds }
 import ./model
+import ./players { receive, send, start_game, with_server, without_wishes }
 import ./rooms { Room }
 import ./samples { deed, look, room_after }
 
@@ -178,4 +180,34 @@ fn after_any_safe_move(
   }
 
   none
+}
+
+test "Thursday shows where a gift is as it opens, on look, and after a restart" with scenarios {
+  with_server(() => {
+    (ann_key, bo_key) = start_game()
+    for line in ["find flute", "mend flute", "give flute"] { _ = send("ann", line) }
+    for line in ["use flute", "wait", "wait"] { _ = send("bo", line) }
+    for _ in 0..5 {
+      for name in ["ann", "bo"] { _ = send(name, "wait") }
+    }
+
+    heading = "\n=== Turn 4 of 7: Thursday ===\n"
+      + "This is the one day that you live together. You take turns to lead an hour.\n"
+    for_ann = "{heading}Bo shows you the flute.\n(Waiting for Bo.)\n"
+    for_bo = "{heading}Ann shows you two empty hands.\nYou have the flute.\n"
+      + "For your own story to hold, you still have to:\n"
+      + "  receive the flute from Ann, mended, before Sunday morning\n"
+      + "> Thursday morning. What do you do?\n"
+
+    _ = send("ann", "wait")
+    expect without_wishes(send("bo", "wait")).ends_with(for_bo)
+    expect without_wishes(receive("ann")) == for_ann
+    expect without_wishes(send("ann", "look")) == for_ann
+    expect without_wishes(send("bo", "look")) == for_bo
+
+    power_loss()
+    start([])
+    expect without_wishes(send("ann again", "resume {ann_key}")).ends_with(for_ann)
+    expect without_wishes(send("bo again", "resume {bo_key}")).ends_with(for_bo)
+  })
 }

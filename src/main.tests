@@ -1,8 +1,7 @@
 // These tests run the real main on a simulated network, disk and clock.
 import tasks
 import server/scenarios {
-  checkpoint, move_clock, power_loss, send_sigterm, set_disk_fault, start, stored_rows, wait,
-  write_bytes,
+  checkpoint, move_clock, power_loss, send_sigterm, set_disk_fault, start, wait, write_bytes,
 }
 import ./game { Game }
 import ./players {
@@ -11,6 +10,8 @@ import ./players {
 import ./samples
 
 with scenarios
+
+// ## Seats and keys
 
 test "when two people take the same invitation at once, one gets the seat" {
   with_server(() => {
@@ -52,27 +53,18 @@ test "a wrong code or key closes the connection, and an invitation isn't a key" 
   })
 }
 
-test "games that are played at once leave each other alone, and a key opens no other game" {
+test "nothing can be played or shown without a seat and a partner" {
   with_server(() => {
-    (ann_key, _) = start_game()
-    invitation = send("cy", "new Cy")
-    code = argument_of("join", invitation)
-    _ = send("di", "join {code} Di")
-    _ = receive("cy")
-
-    moves = [("ann", "find flute"), ("cy", "find locket"), ("di", "find flute")]
-    replies = simulate(only: [], () => tasks.map(moves, ((name, line)) => send(name, line)))
-    expect replies.all(reply => reply.starts_with("You found the "))
-    expect receive("bo") == ""
-    expect send("bo", "week") == "\nBo has recorded nothing.\n"
-    for (name, line) in moves {
-      expect send(name, "look").contains("\nYou have the {line.trim_prefix("find ")}.\n")
+    for line in ["wait", "look"] {
+      expect send("ann", line).contains("You aren't in a game yet.")
     }
 
-    secret = ann_key.cut('-').1 else panic("a key has two parts")
-    expect send("thief", "resume {code}-{secret}").ends_with("No game here has that code or key.\n")
+    _ = send("ann", "new Ann")
+    for line in ["wait", "look"] { expect send("ann", line).starts_with("The week begins when") }
   })
 }
+
+// ## Playing
 
 test "each game is dealt its own wishes" {
   with_server(() => {
@@ -107,36 +99,6 @@ test "two players live a whole week, and both are told its story" {
   })
 }
 
-test "Thursday shows where a gift is as it opens, on look, and after a restart" {
-  with_server(() => {
-    (ann_key, bo_key) = start_game()
-    for line in ["find flute", "mend flute", "give flute"] { _ = send("ann", line) }
-    for line in ["use flute", "wait", "wait"] { _ = send("bo", line) }
-    for _ in 0..5 {
-      for name in ["ann", "bo"] { _ = send(name, "wait") }
-    }
-
-    heading = "\n=== Turn 4 of 7: Thursday ===\n"
-      + "This is the one day that you live together. You take turns to lead an hour.\n"
-    for_ann = "{heading}Bo shows you the flute.\n(Waiting for Bo.)\n"
-    for_bo = "{heading}Ann shows you two empty hands.\nYou have the flute.\n"
-      + "For your own story to hold, you still have to:\n"
-      + "  receive the flute from Ann, mended, before Sunday morning\n"
-      + "> Thursday morning. What do you do?\n"
-
-    _ = send("ann", "wait")
-    expect without_wishes(send("bo", "wait")).ends_with(for_bo)
-    expect without_wishes(receive("ann")) == for_ann
-    expect without_wishes(send("ann", "look")) == for_ann
-    expect without_wishes(send("bo", "look")) == for_bo
-
-    power_loss()
-    start([])
-    expect without_wishes(send("ann again", "resume {ann_key}")).ends_with(for_ann)
-    expect without_wishes(send("bo again", "resume {bo_key}")).ends_with(for_bo)
-  })
-}
-
 test "each topic shows its own page, and none shows a deed that the partner has just recorded" {
   with_server(() => {
     _ = start_game()
@@ -155,27 +117,44 @@ test "each topic shows its own page, and none shows a deed that the partner has 
   })
 }
 
-test "a new player is told of dreams, and help and rules explain them" {
+test "lines that are sent ahead are played in the hours that follow, even on a new day" {
   with_server(() => {
-    code = argument_of("join", send("ann", "new Ann"))
-    for first_screen in [send("bo", "join {code} Bo"), receive("ann")] {
-      expect first_screen.contains("you may dream of a wish")
-      expect first_screen.contains("\nDreams left: 2.\n")
-    }
-
-    expect send("ann", "help").contains("\n  dream 1|2|3 ")
-    expect send("ann", "rules").contains("dream 1, dream 2 or dream 3")
+    _ = start_game()
+    _ = send("bo", "wait\nwait\nwait")
+    expect send("ann", "wait\nwait\nwait\nwait").ends_with("> Tuesday afternoon. What do you do?\n")
   })
 }
 
-test "nothing can be played or shown without a seat and a partner" {
+test "lines that are sent ahead are played even after a deja vu" {
   with_server(() => {
-    for line in ["wait", "look"] {
-      expect send("ann", line).contains("You aren't in a game yet.")
+    _ = start_game()
+    _ = send("bo", "find flute")
+    told = send("ann", "find flute\nfind flute\nfind flute\nfind flute")
+    expect told.count("Deja vu!") == 3 and told.contains("=== PARADOX ===")
+  })
+}
+
+// ## Races and failures
+
+test "games that are played at once leave each other alone, and a key opens no other game" {
+  with_server(() => {
+    (ann_key, _) = start_game()
+    invitation = send("cy", "new Cy")
+    code = argument_of("join", invitation)
+    _ = send("di", "join {code} Di")
+    _ = receive("cy")
+
+    moves = [("ann", "find flute"), ("cy", "find locket"), ("di", "find flute")]
+    replies = simulate(only: [], () => tasks.map(moves, ((name, line)) => send(name, line)))
+    expect replies.all(reply => reply.starts_with("You found the "))
+    expect receive("bo") == ""
+    expect send("bo", "week") == "\nBo has recorded nothing.\n"
+    for (name, line) in moves {
+      expect send(name, "look").contains("\nYou have the {line.trim_prefix("find ")}.\n")
     }
 
-    _ = send("ann", "new Ann")
-    for line in ["wait", "look"] { expect send("ann", line).starts_with("The week begins when") }
+    secret = ann_key.cut('-').1 else panic("a key has two parts")
+    expect send("thief", "resume {code}-{secret}").ends_with("No game here has that code or key.\n")
   })
 }
 
@@ -198,23 +177,6 @@ test "when two connections to one seat answer the same hour, one deed is recorde
   })
 }
 
-test "lines that are sent ahead are played in the hours that follow, even on a new day" {
-  with_server(() => {
-    _ = start_game()
-    _ = send("bo", "wait\nwait\nwait")
-    expect send("ann", "wait\nwait\nwait\nwait").ends_with("> Tuesday afternoon. What do you do?\n")
-  })
-}
-
-test "lines that are sent ahead are played even after a deja vu" {
-  with_server(() => {
-    _ = start_game()
-    _ = send("bo", "find flute")
-    told = send("ann", "find flute\nfind flute\nfind flute\nfind flute")
-    expect told.count("Deja vu!") == 3 and told.contains("=== PARADOX ===")
-  })
-}
-
 test "whatever fails, a deed that a player was told of stays recorded" {
   with_server(() => {
     (key, _) = start_game()
@@ -228,6 +190,8 @@ test "whatever fails, a deed that a player was told of stays recorded" {
     expect is_recorded or (is_dropped and not reply.contains("You found"))
   })
 }
+
+// ## Limits
 
 test "a game is kept for thirty days after its last move" {
   with_server(() => {
@@ -271,6 +235,8 @@ test "guessing at codes is slowed, even when a guess is right, and only for the 
     expect visit_from(guesser, "join {codes[1]} Eve").contains("What do you do?")
   })
 }
+
+// ## Closing a connection
 
 test "a mistyped line leaves the connection open" {
   with_server(() => {
@@ -331,123 +297,5 @@ test "a shutdown tells both players that their game is saved, and closes their c
     }
 
     expect since.exit_codes() == [0]
-  })
-}
-
-// ## Names
-
-const bad_name = "A name is one word of up to 20 characters, like Zoë, O'Neil or Anne-Marie.\n"
-const name_taken = "Your partner has that name. Choose another.\n"
-
-test "a real name starts or joins a game, and the partner sees it as it was typed" {
-  name = each(
-    "प्रिया",
-    "น้ำ",
-    "李明",
-    "O'Neil",
-    "O’Neil",
-    "Anne-Marie",
-    "Zoe\u{308}",
-    "e\u{308}".repeat(10),
-  )
-  with_server(() => {
-    code = argument_of("join", send("first", "new {name}"))
-    expect send("bo", "join {code} Bo").contains("and {name}'s on Monday.")
-
-    _ = send("second", "join {argument_of("join", send("cy", "new Cy"))} {name}")
-    expect receive("cy").contains("and {name}'s on Sunday.")
-  })
-}
-
-test "any other name is refused, and the player can try again" {
-  too_long = "e\u{308}".repeat(10) + "e"
-  with_server(() => {
-    code = argument_of("join", send("cy", "new Cy"))
-    for connection in ["ann", "bo"] { _ = receive(connection) }
-    for name in ["-Ann", "Ann-", "A--n", "'", "Ann2", "\u{308}Ann", "A-\u{308}n", too_long] {
-      expect send("ann", "new {name}") == bad_name
-      expect send("bo", "join {code} {name}") == bad_name
-    }
-
-    expect receive("cy") == ""
-    expect send("ann", "new Ann").contains("  join ")
-    expect send("bo", "join {code} Bo").ends_with("> Sunday morning. What do you do?\n")
-  })
-}
-
-test "a name with a space, or a mistyped day, gets the rule for names" {
-  with_server(() => {
-    code = argument_of("join", send("ann", "new Ann"))
-    _ = receive("mary")
-    for line in ["new Mary Ann", "new Mary Ann sunday", "new Bo friday", "join {code} Mary Ann"] {
-      expect send("mary", line) == bad_name
-    }
-
-    expect receive("ann") == ""
-    expect send("mary", "join {code} Mary").ends_with("> Sunday morning. What do you do?\n")
-  })
-}
-
-test "a name with an invisible character is refused" {
-  with_server(() => {
-    _ = receive("ann")
-    expect send("ann", "new \u{3164}") == bad_name
-    for unseen in "\u{3164}\u{34f}\u{fe0f}\u{200b}\u{202e}".chars {
-      expect send("ann", "new Ann{unseen}") == bad_name
-    }
-  })
-}
-
-test "nobody can join under the waiting partner's name, however it's typed" {
-  (first, same, different) = each(
-    ("Sam", "Sam", "Sammy"),
-    ("Sam", "SAM", "Sammy"),
-    ("Zo\u{eb}", "ZOE\u{308}", "Zoe"),
-    ("O'Neil", "o’neil", "ONeil"),
-    ("Мар'яна", "Мар\u{2bc}яна", "Маряна"),
-    ("O\u{2bc}Neil", "O’Neil", "ONeil"),
-  )
-  with_server(() => {
-    code = argument_of("join", send("ann", "new {first} {each("monday", "sunday")}"))
-    for connection in ["bo", "cy"] { _ = receive(connection) }
-    expect send("bo", "join {code} {same}") == name_taken
-    expect receive("ann") == ""
-
-    expect send("bo", "join {code} {different}").ends_with("morning. What do you do?\n")
-    for name in [first, different] {
-      expect send("cy", "join {code} {name}") == "That game already has its two players.\n"
-    }
-  })
-}
-
-test "a refused name isn't a wrong code, and changes nothing that's saved" {
-  (name, refusal) = each(("SAM", name_taken), ("Sam2", bad_name))
-  with_server(() => {
-    code = argument_of("join", send("sam", "new Sam"))
-    before = stored_rows("rooms")
-    replies = tasks.map_index(40, _ => visit_from(home, "join {code} {name}"))
-    expect replies.all(reply => reply.ends_with("{refusal}Until yesterday.\n"))
-    expect before.size == 1 and stored_rows("rooms") == before
-    expect receive("sam") == ""
-    expect visit_from(home, "join {code} Bo").contains("What do you do?")
-  })
-}
-
-test "when a namesake and someone else take an invitation at once, the other gets the seat" {
-  with_server(() => {
-    code = argument_of("join", send("ann", "new Sam"))
-    replies =
-      simulate(only: [], () => tasks.map(["Sam", "Bo"], name => send(name, "join {code} {name}")))
-    expect replies[0].ends_with(name_taken) or replies[0].ends_with("has its two players.\n")
-    expect replies[1].ends_with("> Sunday morning. What do you do?\n")
-    expect receive("ann").contains("and Bo's on Sunday.")
-  })
-}
-
-test "players in different games may share a name" {
-  with_server(() => {
-    _ = start_game()
-    code = argument_of("join", send("another bo", "new Bo"))
-    expect send("another ann", "join {code} Ann").ends_with("> Sunday morning. What do you do?\n")
   })
 }

@@ -1,3 +1,7 @@
+import tasks
+import server/scenarios { stored_rows }
+import ./players { argument_of, home, receive, send, start_game, visit_from, with_server }
+
 test "no name can steer a terminal, or pass for more than one word" {
   for number in 0..0x11_0000 {
     c = Char.of(u32(number)) else continue
@@ -126,4 +130,123 @@ test "any apostrophe stands for any other, anywhere in a name and with either ru
     expect are_same(form.replace("_", "{a}"), other_form.replace("_", "{b}"))
     expect not are_same(form.replace("_", "{a}"), other_form.replace("_", ""))
   }
+}
+
+// ## Starting and joining a game
+
+const bad_name = "A name is one word of up to 20 characters, like Zoë, O'Neil or Anne-Marie.\n"
+const name_taken = "Your partner has that name. Choose another.\n"
+
+test "a real name starts or joins a game, and the partner sees it as it was typed" with scenarios {
+  name = each(
+    "प्रिया",
+    "น้ำ",
+    "李明",
+    "O'Neil",
+    "O’Neil",
+    "Anne-Marie",
+    "Zoe\u{308}",
+    "e\u{308}".repeat(10),
+  )
+  with_server(() => {
+    code = argument_of("join", send("first", "new {name}"))
+    expect send("bo", "join {code} Bo").contains("and {name}'s on Monday.")
+
+    _ = send("second", "join {argument_of("join", send("cy", "new Cy"))} {name}")
+    expect receive("cy").contains("and {name}'s on Sunday.")
+  })
+}
+
+test "any other name is refused, and the player can try again" with scenarios {
+  too_long = "e\u{308}".repeat(10) + "e"
+  with_server(() => {
+    code = argument_of("join", send("cy", "new Cy"))
+    for connection in ["ann", "bo"] { _ = receive(connection) }
+    for name in ["-Ann", "Ann-", "A--n", "'", "Ann2", "\u{308}Ann", "A-\u{308}n", too_long] {
+      expect send("ann", "new {name}") == bad_name
+      expect send("bo", "join {code} {name}") == bad_name
+    }
+
+    expect receive("cy") == ""
+    expect send("ann", "new Ann").contains("  join ")
+    expect send("bo", "join {code} Bo").ends_with("> Sunday morning. What do you do?\n")
+  })
+}
+
+test "a name with a space, or a mistyped day, gets the rule for names" with scenarios {
+  with_server(() => {
+    code = argument_of("join", send("ann", "new Ann"))
+    _ = receive("mary")
+    for line in ["new Mary Ann", "new Mary Ann sunday", "new Bo friday", "join {code} Mary Ann"] {
+      expect send("mary", line) == bad_name
+    }
+
+    expect receive("ann") == ""
+    expect send("mary", "join {code} Mary").ends_with("> Sunday morning. What do you do?\n")
+  })
+}
+
+test "a name with an invisible character is refused" with scenarios {
+  with_server(() => {
+    _ = receive("ann")
+    expect send("ann", "new \u{3164}") == bad_name
+    for unseen in "\u{3164}\u{34f}\u{fe0f}\u{200b}\u{202e}".chars {
+      expect send("ann", "new Ann{unseen}") == bad_name
+    }
+  })
+}
+
+test "nobody can join under the waiting partner's name, however it's typed" with scenarios {
+  (first, same, different) = each(
+    ("Sam", "Sam", "Sammy"),
+    ("Sam", "SAM", "Sammy"),
+    ("Zo\u{eb}", "ZOE\u{308}", "Zoe"),
+    ("O'Neil", "o’neil", "ONeil"),
+    ("Мар'яна", "Мар\u{2bc}яна", "Маряна"),
+    ("O\u{2bc}Neil", "O’Neil", "ONeil"),
+  )
+  with_server(() => {
+    code = argument_of("join", send("ann", "new {first} {each("monday", "sunday")}"))
+    for connection in ["bo", "cy"] { _ = receive(connection) }
+    expect send("bo", "join {code} {same}") == name_taken
+    expect receive("ann") == ""
+
+    expect send("bo", "join {code} {different}").ends_with("morning. What do you do?\n")
+    for name in [first, different] {
+      expect send("cy", "join {code} {name}") == "That game already has its two players.\n"
+    }
+  })
+}
+
+test "a refused name isn't a wrong code, and changes nothing that's saved" with scenarios {
+  (name, refusal) = each(("SAM", name_taken), ("Sam2", bad_name))
+  with_server(() => {
+    code = argument_of("join", send("sam", "new Sam"))
+    before = stored_rows("rooms")
+    replies = tasks.map_index(40, _ => visit_from(home, "join {code} {name}"))
+    expect replies.all(reply => reply.ends_with("{refusal}Until yesterday.\n"))
+    expect before.size == 1 and stored_rows("rooms") == before
+    expect receive("sam") == ""
+    expect visit_from(home, "join {code} Bo").contains("What do you do?")
+  })
+}
+
+test "when a namesake and someone else take an invitation at once, the other gets the seat"
+    with scenarios {
+  with_server(() => {
+    code = argument_of("join", send("ann", "new Sam"))
+    replies =
+      simulate(only: [], () => tasks.map(["Sam", "Bo"], name => send(name, "join {code} {name}")))
+    expect replies[0].ends_with(name_taken) or replies[0].ends_with("has its two players.\n")
+    expect replies[1].ends_with("> Sunday morning. What do you do?\n")
+    expect receive("ann").contains("and Bo's on Sunday.")
+  })
+}
+
+test "players in different games may share a name" with scenarios {
+  with_server(() => {
+    _ = start_game()
+    code = argument_of("join", send("another bo", "new Bo"))
+    expect send("another ann", "join {code} Ann").ends_with("> Sunday morning. What do you do?\n")
+  })
 }
