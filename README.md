@@ -155,4 +155,4 @@ Paradoxes, the search and the scoring of wishes are also compared with the slow 
 | names, rooms, state | What a player may be called, seats and keys, and the store |
 | secrecy, proofs/foresight, proofs/tasks | Proofs that wishes and dreams stay secret, that the search is right, and that no task is needless |
 | commands, lobby, talk, main | The connection and the server |
-| model.tests, samples.tests, players.tests | The slow model, and helpers for tests |
+| model.tests, samples.tests, drawn.tests, players.tests | The slow model, and helpers for tests |

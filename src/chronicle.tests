@@ -1,4 +1,4 @@
-import random
+import ./drawn
 import ./model
 import ./samples { flute_story, room_after, view_of }
 import ./wishes
@@ -100,12 +100,7 @@ test "the story's last sentence goes by the score" {
     dealt.of(Traveler.all[at / 3])[at % 3] = :use([Keepsake.locket, :flute][at / 3], :monday)
   }
 
-  var room = samples.seated(dealt)
-  while room.game.ending() is none {
-    move = samples.next_move(room.game, deal.solution)
-    room.play(move.who, move.deed)
-  }
-
+  room = drawn.final_room(drawn.play_out(samples.seated(dealt), deal.solution, 1, drawn.careful))
   expect told_to(room, :forward).ends_with("\n{score} of 6 wishes came true. {sentence}\n")
 }
 
@@ -123,7 +118,8 @@ fn section(story: Str, heading: Str) -> Text {
   (story.cut_text("=== {heading} ===\n").1 else panic("no such heading")).cut_text("===").0
 }
 
-fn words_of(text: Str) -> List<Text> {
+// The words in small letters, with no punctuation or 's.
+fn bare_words(text: Str) -> List<Text> {
   text.lower_ascii()
     .replace("'s", "")
     .replace(",", "")
@@ -133,12 +129,12 @@ fn words_of(text: Str) -> List<Text> {
 }
 
 fn keepsakes_in(text: Str) -> List<Keepsake> {
-  words_of(text).filter_map(word => Keepsake.from_name(word))
+  bare_words(text).filter_map(word => Keepsake.from_name(word))
 }
 
 // Reads a line such as "Friday evening  Ann gave Bo the flute."
 fn read_event(line: Str) -> Event {
-  [day, hour, name, done, ..] = words_of(line) else panic("not an event")
+  [day, hour, name, done, ..] = bare_words(line) else panic("not an event")
   who = if name == "ann" { "forward" } else { "backward" }
   verb = match done {
     "found" => "find"
@@ -164,7 +160,7 @@ fn expect_point_of_view(story: Str, events: [Event], who: Traveler) {
   days.dedup()
 
   told = section(story, "The week as {name_of(who)} lived it")
-  expect words_of(told).filter_map(word => Day.from_name(word)) == days
+  expect bare_words(told).filter_map(word => Day.from_name(word)) == days
   expect told.count(".") == lived.size
   expect keepsakes_in(told)
     == lived.filter_map(event => if event.deed is :handle(_, thing) { thing } else { none })
@@ -210,17 +206,8 @@ test "however a game ends, its story reads back as what was recorded" {
   for seed in 0..90 {
     dealt = wishes.deal(u64(seed)).wishes
     plan = wishes.deal(u64(seed / 2)).solution
-    var rng = random.new(seed), room = samples.seated(dealt)
-    while room.game.ending() is none {
-      is_careful = seed % 3 == 0
-      move = if is_careful {
-        samples.next_move(room.game, plan)
-      } else {
-        samples.wayward_move(edit rng, room, plan)
-      }
-
-      room.play(move.who, move.deed) catch _ {}
-    }
+    habits = if seed % 3 == 0 { drawn.careful } else { drawn.wayward }
+    room = drawn.final_room(drawn.play_out(samples.seated(dealt), plan, u64(seed), habits))
 
     (story, events) = (told_to(room, Traveler.all[seed % 2]), room.game.week.events())
     for who in Traveler.all { expect_point_of_view(story, events, who) }

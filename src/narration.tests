@@ -1,11 +1,9 @@
-import random
 import ./calendar { Pair, Traveler }
+import ./drawn
 import ./keepsakes { Keepsake }
 import ./model
-import ./refusal { Refusal }
 import ./rooms { Room }
-import ./samples { deed, flute_story, look, room_after, seated, view_of, wayward_move }
-import ./wishes
+import ./samples { deed, flute_story, look, room_after, seated, view_of }
 
 // Plays a deed, and returns the lines that each player is shown.
 fn play(edit room: Room, who: Traveler, text: Str) -> Pair<List<Text>> {
@@ -168,7 +166,8 @@ table as_told_to_doer(word: Str) -> Str? {
   else                        => none
 }
 
-fn words_of(text: Str) -> List<Text> {
+// Each comma and full stop is an item of its own.
+fn words_and_stops(text: Str) -> List<Text> {
   text.replace(",", " ,").replace(".", " .").words().map(word => "{word}")
 }
 
@@ -186,12 +185,12 @@ test "every reply says what its doer's week does, but speaks to them throughout"
   ])
   for who in Traveler.all {
     week = chronicle.point_of_view(view_of(room, who), who)
-    expect words_of(week).all(word => word is not "you" | "your")
+    expect words_and_stops(week).all(word => word is not "you" | "your")
 
-    sentences = week.split('.').map(sentence => words_of(sentence))
+    sentences = week.split('.').map(sentence => words_and_stops(sentence))
     for at, (_, reply) in replies.filter(((move, _)) => move.who == who) {
       told = sentences[at][(sentences[at].find("I") else panic("no subject")) + 1..]
-      expect words_of(reply)
+      expect words_and_stops(reply)
         == ["You"] + told.map(word => "{as_told_to_doer(word) else word}") + ["."]
     }
   }
@@ -208,37 +207,29 @@ test "a reply gives the partner's name as it was typed, even if that's a pronoun
 
 // ## Whole games
 
-fn refusal_of(edit room: Room, move: Event) -> Refusal? {
-  room.play(move.who, move.deed) catch refusal { return refusal }
-  none
-}
-
 test "however a game is played, it ends as the model says, and keeps the partner's wishes secret" (
   seed: u64,
   reader: Traveler,
 ) {
   set_time_limit(120s)
-  deal = wishes.deal(seed)
-  var rng = random.new(seed), room = seated(deal.wishes)
-  var twin = seated(Pair.from(reader, deal.wishes.of(reader), []))
-  while room.game.ending() is none {
-    before = view_of(room, reader)
-    twin_before = view_of(twin, reader)
-    expect opening(before) == opening(twin_before)
+  steps = drawn.game(seed, drawn.wayward)
+  var twin = seated(Pair.from(reader, view_of(steps[0].before, reader).own.wishes, []))
+  for step in steps {
+    twin_before = copy twin
+    expect drawn.try_move(edit twin, step.who, step.move) == step.refusal
+    if step.refusal is not none { continue }
 
-    move = wayward_move(edit rng, room, deal.solution)
-    refusal = refusal_of(edit room, move)
-    expect refusal_of(edit twin, move) == refusal
-    if refusal is not none { continue }
+    (before, twins) = (view_of(step.before, reader), view_of(twin_before, reader))
+    expect opening(before) == opening(twins)
 
-    told = news(before, view_of(room, reader))
-    expect room.game.ending() is not none or told == news(twin_before, view_of(twin, reader))
-    expect move.who != reader or not told.is_empty()
+    told = news(before, view_of(step.after, reader))
+    expect step.after.game.ending() is not none or told == news(twins, view_of(twin, reader))
+    expect step.who != reader or not told.is_empty()
   }
 
-  dead_ends =
-    Keepsake.all.filter_map(thing => model.first_dead_end(room.game.week.events(), [thing]))
-  named: Int? = if room.game.ending() is some(:paradox(event)) { event.time } else { none }
+  game = drawn.final_room(steps).game
+  dead_ends = Keepsake.all.filter_map(thing => model.first_dead_end(game.week.events(), [thing]))
+  named: Int? = if game.ending() is some(:paradox(event)) { event.time } else { none }
   expect named == dead_ends.min()
 }
 
@@ -253,18 +244,17 @@ test "a player who comes back knows what they'd have known by staying" (
   reader: Traveler,
 ) {
   set_time_limit(120s)
-  deal = wishes.deal(seed)
-  var rng = random.new(seed), room = seated(deal.wishes)
-  var by_staying = opening(view_of(room, reader))
-  while room.game.ending() is none {
-    before = view_of(room, reader)
+  steps = drawn.game(seed, drawn.wayward)
+  var by_staying = opening(view_of(steps[0].before, reader))
+  for step in drawn.accepted(steps) {
+    before = view_of(step.before, reader)
     on_return = opening(before)
     expect on_return.lines().last() == by_staying.lines().last()
-    expect warnings_believed(by_staying) == 3 - room.game.deja_vus.size
+    expect warnings_believed(by_staying) == 3 - step.before.game.deja_vus.size
     expect warnings_believed(on_return) == warnings_believed(by_staying)
 
-    _ = refusal_of(edit room, wayward_move(edit rng, room, deal.solution))
-    by_staying.add(news(before, view_of(room, reader)))
+    expect news(before, before) == ""
+    by_staying.add(news(before, view_of(step.after, reader)))
   }
 }
 
@@ -273,15 +263,11 @@ test "wishes are called secret exactly while the partner's screen leaves them ou
   reader: Traveler,
 ) {
   set_time_limit(120s)
-  deal = wishes.deal(seed)
-  var rng = random.new(seed), room = seated(deal.wishes)
-  loop {
+  steps = drawn.accepted(drawn.game(seed, drawn.wayward))
+  for room in [steps[0].before] + steps.map(step => step.after) {
     view = view_of(room, reader)
     told = opening(view) + wish_list.tell(view)
     is_out = look(room, reader.partner()).contains("{view.names.of(reader)} wished to")
     expect told.contains("can't see") == not is_out
-    if view.ending is not none { return }
-
-    _ = refusal_of(edit room, wayward_move(edit rng, room, deal.solution))
   }
 }

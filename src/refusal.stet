@@ -26,3 +26,9 @@ pub table Refusal  | message: Str {
   dreamed_already  | "You've dreamed of that already."
   no_dreams_left   | "You have no dreams left."
 }
+
+// Tries a move, and returns why it was refused, if it was.
+pub fn refusal_in(move: fn() fails Refusal) -> Refusal? {
+  move() catch refusal { return refusal }
+  none
+}

@@ -3,7 +3,7 @@ import random
 import ./calendar { Day, Hour, Pair, Traveler }
 import ./game { Game }
 import ./history { Event, History }
-import ./keepsakes { Deed, Keepsake, Verb, all_deeds }
+import ./keepsakes { Deed, Keepsake, Verb }
 import ./narration
 import ./paradox
 import ./rooms { Room, View }
@@ -123,16 +123,6 @@ pub fn play_on(edit room: Room, events: [Str], turns: Int) {
   while room.game.turns_finished() < turns {
     move = next_move(room.game, plan)
     room.play(move.who, move.deed)
-  }
-}
-
-// Mostly follows the plan, but sometimes does anything at all.
-pub fn wayward_move(edit rng: random.Rng, room: Room, plan: History) -> Event {
-  planned = next_move(room.game, plan)
-  if rng.chance(0.8) {
-    planned
-  } else {
-    Event { ..planned, deed: all_deeds[rng.below(all_deeds.size)] }
   }
 }
 

@@ -52,8 +52,3 @@ pub fn twins_stay_alike(
         and played_twin.is_twin_of(played, reader, turn))
   )
 }
-
-fn refusal_in(move: fn() fails Refusal) -> Refusal? {
-  move() catch refusal { return refusal }
-  none
-}

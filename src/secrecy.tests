@@ -3,8 +3,8 @@ import random
 import server/scenarios
 import ./calendar { Pair }
 import ./commands { Topic }
+import ./drawn
 import ./game { Game }
-import ./keepsakes { all_deeds }
 import ./players { key_to, receive, send, serve_games }
 import ./samples
 
@@ -36,25 +36,20 @@ test "until the game is over, nothing that a player is sent depends on their par
       expect are_alike(codes.map(code => take_seat(code, reader)))
       expect not are_alike(codes.map(code => take_seat(code, reader.partner())))
 
-      var rng = random.new(seed), mirror = Game()
-      while mirror.ending() is none {
+      // Some moves are out of turn, refused or warned of.
+      for step in drawn.game(seed, drawn.Habits { straying: 0.05 * F64(seed) }) {
         answers = codes.map(code => send(key_to(code, reader), questions))
         expect are_alike(answers) and answers[0].contains("Your wishes")
 
-        // Some moves are out of turn, refused or warned of.
-        var move = samples.next_move(mirror, deal.solution)
-        if rng.chance(0.05 * F64(seed)) { move.deed = all_deeds[rng.below(all_deeds.size)] }
-        if rng.chance(0.1) { move.who = move.who.partner() }
-        mirror.play(move.who, move.deed) catch _ {}
-
-        replies = codes.map(code => send(key_to(code, move.who), samples.line_for(move.deed)))
-        told = if move.who == reader {
+        :deed(deed) = step.move else panic("nobody dreams in these games")
+        replies = codes.map(code => send(key_to(code, step.who), samples.line_for(deed)))
+        told = if step.who == reader {
           replies
         } else {
           codes.map(code => receive(key_to(code, reader)))
         }
 
-        expect are_alike(told) == (mirror.ending() is none)
+        expect are_alike(told) == (step.after.game.ending() is none)
       }
     },
   )

@@ -5,7 +5,7 @@ import server/saved_state
 import server/store
 import ./calendar { Time, Traveler }
 import ./names { Name }
-import ./refusal { Refusal }
+import ./refusal { Refusal, refusal_in }
 import ./rooms { Move, Room, View }
 import ./wishes
 

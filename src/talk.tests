@@ -1,8 +1,9 @@
-import random
 import ./calendar { Pair, Traveler }
 import ./commands { Topic }
+import ./drawn { Habits }
 import ./model { Dreamed }
 import ./narration { show }
+import ./refusal { refusal_in }
 import ./rooms { Room }
 import ./samples { view_of }
 import ./wishes
@@ -16,13 +17,9 @@ fn words_shown(name: Str) -> List<Text> {
   room.sit(:backward, "Bo", "b")
 
   var told = narration.opening(view_of(room, :backward))
-  while room.game.ending() is none {
-    before = view_of(room, :backward)
-    move = samples.next_move(room.game, deal.solution)
-    room.play(move.who, move.deed)
-
-    now = view_of(room, :backward)
-    told.add(narration.news(before, now))
+  for step in drawn.accepted(drawn.play_out(room, deal.solution, 1, drawn.careful)) {
+    now = view_of(step.after, :backward)
+    told.add(narration.news(view_of(step.before, :backward), now))
     for topic in Topic.all { told.add(show(now, topic)) }
   }
 
@@ -35,11 +32,6 @@ test "every screen prints a name byte for byte as it was typed" {
 }
 
 // ## Games with dreams
-
-fn refusal_in(move: fn() fails Refusal) -> Text? {
-  move() catch refusal { return "{refusal.message}" }
-  none
-}
 
 // The dreams that a page tells of, each on one line.
 fn dreams_in(page: Str) -> List<Text> {
@@ -74,24 +66,21 @@ test "a game with dreams goes as one with waits does, and tells them as the mode
   seed: u64,
 ) {
   set_time_limit(120s)
-  deal = wishes.deal(seed)
-  var rng = random.new(seed), room = samples.seated(deal.wishes), waited = copy room
+  steps = drawn.game(seed, Habits { dreaming: 0.1 * F64(1 + seed % 3), straying: 0.2 })
+  var waited = copy steps[0].before
   var dreamed = Pair<List<Dreamed>> { forward: [], backward: [] }, turn = 1
-  dreaminess = 0.1 * F64(1 + rng.below(3))
-  while room.game.ending() is none {
-    move = samples.wayward_move(edit rng, room, deal.solution)
-    who = if rng.chance(0.1) { move.who.partner() } else { move.who }
-    if rng.chance(dreaminess) {
-      dream = Dreamed { number: 1 + rng.below(3), lived: room.game.hours_lived(who) }
+  for step in steps {
+    (who, room) = (step.who, step.after)
+    if step.move is :dream(number) {
+      dream = Dreamed { number, lived: step.before.game.hours_lived(who) }
       var draft = copy waited
-      refusal =
-        refusal_in(() => draft.play(who, :wait)) else model.dream_refusal(dreamed.of(who), dream)
-      expect refusal_in(() => room.dream(who, dream.number)) == refusal
+      refusal = refusal_in(() => draft.play(who, :wait)).map(reason => "{reason.message}")
+        else model.dream_refusal(dreamed.of(who), dream)
+      expect step.refusal.map(reason => "{reason.message}") == refusal
       if refusal is none { waited = draft }
       if waited.game.hours_lived(who) > dream.lived { dreamed.of(who).push(dream) }
     } else {
-      expect refusal_in(() => room.play(who, move.deed))
-        == refusal_in(() => waited.play(who, move.deed))
+      expect step.refusal == drawn.try_move(edit waited, who, step.move)
     }
 
     expect room.game == waited.game
@@ -101,8 +90,9 @@ test "a game with dreams goes as one with waits does, and tells them as the mode
     }
   }
 
-  expect outcome(room) == outcome(waited)
-  story = show(view_of(room, :backward), :week)
+  over = drawn.final_room(steps)
+  expect outcome(over) == outcome(waited)
+  story = show(view_of(over, :backward), :week)
   count = dreamed.forward.size + dreamed.backward.size
   expect story.count("dozed,") == count and story.count("(dreamed of)") == count
 }
@@ -111,41 +101,32 @@ test "a game with dreams goes as one with waits does, and tells them as the mode
 
 test "status says what the model does, and names the hour of the next deed" (seed: u64) {
   set_time_limit(120s)
-  deal = wishes.deal(seed)
-  var rng = random.new(seed), room = samples.seated(deal.wishes)
+  steps = drawn.game(seed, Habits { dreaming: 0.15, waiting: 0.1 })
   var dreamed = Pair<List<Dreamed>> { forward: [], backward: [] }
 
   // Each hour that a player has been told is theirs, since their last recorded deed.
   var promised = Pair<List<Text>> { forward: [], backward: [] }
-  while room.game.ending() is none {
-    events = room.game.week.events()
+  for step in steps {
+    events = step.before.game.week.events()
     for reader in Traveler.all {
-      lines = show(view_of(room, reader), :status).lines().map(line => "{line}")
-      expect lines == model.status(events, dreamed, room.game.deja_vus.size, reader)
+      lines = show(view_of(step.before, reader), :status).lines().map(line => "{line}")
+      expect lines == model.status(events, dreamed, step.before.game.deja_vus.size, reader)
       if lines[1].strip_prefix("You have come to ") is some(rest) {
         promised.of(reader).push_unique(rest.cut(',').0)
       }
     }
 
-    who = Traveler.all[rng.below(2)]
-    planned = deal.solution.deed(room.game.now(who) else continue, who) else :wait
-
-    // A dream may spoil the plan, whose later deeds are then refused. A wait gets past those.
-    deed = if rng.chance(0.1) { :wait } else { planned }
-    dream = Dreamed { number: 1 + rng.below(3), lived: events.count(event => event.who == who) }
-    is_dream = rng.chance(0.15)
-    _ = refusal_in(() => if is_dream {
-      room.dream(who, dream.number)
-    } else {
-      room.play(who, deed)
-    })
-
-    recorded = room.game.week.events().first_where(event => not events.has(event)) else continue
+    recorded =
+      step.after.game.week.events().first_where(event => not events.has(event)) else continue
     expect replace(edit promised.of(recorded.who), []) == [wording.when(recorded.time)]
-    if is_dream { dreamed.of(who).push(dream) }
+    if step.move is :dream(number) {
+      lived = events.count(event => event.who == step.who)
+      dreamed.of(step.who).push(Dreamed { number, lived })
+    }
   }
 
   for reader in Traveler.all {
-    expect show(view_of(room, reader), :status) == "The week is over. Type week to read it again.\n"
+    expect show(view_of(drawn.final_room(steps), reader), :status)
+      == "The week is over. Type week to read it again.\n"
   }
 }

@@ -1,13 +1,12 @@
 // Reads the list of what a player still has to do, from their screen.
-import random
 import server/scenarios
-import ./keepsakes { Deed, all_deeds }
+import ./drawn
+import ./keepsakes { Deed }
 import ./model
 import ./narration
 import ./players { idle, idle_day, play_turn, resume, send, with_game }
 import ./rooms { Room }
 import ./samples { room_after, view_of }
-import ./wishes
 
 with scenarios
 
@@ -143,15 +142,8 @@ test "until the game is over, look and resume list all that a player's own deeds
   seed: u64,
 ) {
   set_time_limit(120s)
-  deal = wishes.deal(seed)
-  var rng = random.new(seed), room = samples.seated(deal.wishes)
-  while room.game.ending() is none {
-    for reader in Traveler.all { expect_tasks_as_in_model(room, reader) }
-
-    who = Traveler.all[rng.below(2)]
-    planned = deal.solution.deed(room.game.hour_to_play(who) else continue, who) else :wait
-    deed = if rng.chance(0.9) { planned } else { all_deeds[rng.below(all_deeds.size)] }
-    room.play(who, deed) catch _ { room.play(who, :wait) }
+  for step in drawn.accepted(drawn.game(seed, drawn.Habits { straying: 0.1 })) {
+    for reader in Traveler.all { expect_tasks_as_in_model(step.before, reader) }
   }
 }
 
