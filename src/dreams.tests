@@ -1,9 +1,17 @@
 import tasks
 import server/scenarios { power_loss, set_disk_fault, start }
+import ./calendar { Pair }
+import ./commands { Topic }
+import ./drawn { Habits }
+import ./model { Dreamed }
+import ./narration { show }
 import ./players {
   argument_of, idle, idle_day, owe_the_flute, play_turn, receive, resume, send, with_game,
   with_server,
 }
+import ./refusal { refusal_in }
+import ./rooms { Room }
+import ./samples { view_of }
 
 with scenarios
 
@@ -229,4 +237,70 @@ test "a dream outlasts a restart, before it arrives and after" {
     start([])
     expect resume("bo once more", :backward).ends_with(saturday)
   })
+}
+
+// ## Against the slow model
+
+// The dreams that a page tells of, each on one line.
+fn dreams_in(page: Str) -> List<Text> {
+  parts = page.replace("\n", " ").split_text("You dreamed that ").map(part => "{part}")
+  parts[1..].map(part => "You dreamed that {part.cut('.').0}.")
+}
+
+// Reads back all that a player is shown of the dreamer's dreams, in that turn.
+fn expect_dreams_as_in_model(room: Room, dreamer: Traveler, dreamed: [Dreamed], turn: Int) {
+  (view, partners) = (view_of(room, dreamer), view_of(room, dreamer.partner()))
+  name = view.names.of(dreamer)
+  arrived = dreamed.filter(dream => dream.lived / 3 + 2 <= turn)
+  fresh = dreamed.filter(dream => dream.lived / 3 + 2 == turn and view.ending is none)
+  for (topic, expected) in [(Topic.diary, arrived), (Topic.look, fresh)] {
+    expect dreams_in(show(partners, topic))
+      == expected.map(dream => model.dream_words(dream, name, view.own.wishes))
+  }
+
+  expect show(view, :wishes).lines()[1..4].map(line => line.ends_with(" (dreamed of)"))
+    == [1, 2, 3].map(number => dreamed.any(dream => dream.number == number))
+  expect show(view, :wishes).ends_with("Dreams left: {2 - dreamed.size}.\n")
+    == (view.ending is none)
+}
+
+// How the game ended, and its score.
+fn outcome(room: Room) -> Text {
+  story = show(view_of(room, :forward), :week).replace(" (dreamed of)", "")
+  story.cut_text("=== The keepsakes ===").1 else panic("the game isn't over")
+}
+
+test "a game with dreams goes as one with waits does, and tells them as the model says" (
+  seed: u64,
+) {
+  set_time_limit(120s)
+  steps = drawn.game(seed, Habits { dreaming: 0.1 * F64(1 + seed % 3), straying: 0.2 })
+  var waited = copy steps[0].before
+  var dreamed = Pair<List<Dreamed>> { forward: [], backward: [] }, turn = 1
+  for step in steps {
+    (who, room) = (step.who, step.after)
+    if step.move is :dream(number) {
+      dream = Dreamed { number, lived: step.before.game.hours_lived(who) }
+      var draft = copy waited
+      refusal = refusal_in(() => draft.play(who, :wait)).map(reason => "{reason.message}")
+        else model.dream_refusal(dreamed.of(who), dream)
+      expect step.refusal.map(reason => "{reason.message}") == refusal
+      if refusal is none { waited = draft }
+      if waited.game.hours_lived(who) > dream.lived { dreamed.of(who).push(dream) }
+    } else {
+      expect step.refusal == drawn.try_move(edit waited, who, step.move)
+    }
+
+    expect room.game == waited.game
+    if room.game.ending() is none { turn = room.game.turns_finished() + 1 }
+    for dreamer in Traveler.all {
+      expect_dreams_as_in_model(room, dreamer, dreamed.of(dreamer), turn)
+    }
+  }
+
+  over = drawn.final_room(steps)
+  expect outcome(over) == outcome(waited)
+  story = show(view_of(over, :backward), :week)
+  count = dreamed.forward.size + dreamed.backward.size
+  expect story.count("dozed,") == count and story.count("(dreamed of)") == count
 }

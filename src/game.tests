@@ -1,3 +1,6 @@
+import ./drawn
+import ./keepsakes { Keepsake }
+import ./model
 import ./samples { event, flute_story, follow, game_after, history_of, live }
 
 test "neither traveler starts a day until both have finished the one before" {
@@ -83,4 +86,12 @@ test "nothing can change hands in the week's first hour" {
   var game = game_after(0, [])
   expect live(edit game, :forward, "give flute") fails :cannot_give
   expect live(edit game, :forward, "receive flute") fails :cannot_receive
+}
+
+test "however a game is played, it ends as the model says" (seed: u64) {
+  set_time_limit(120s)
+  game = drawn.final_room(drawn.game(seed, drawn.wayward)).game
+  dead_ends = Keepsake.all.filter_map(thing => model.first_dead_end(game.week.events(), [thing]))
+  named: Int? = if game.ending() is some(:paradox(lost)) { lost.time } else { none }
+  expect named == dead_ends.min()
 }

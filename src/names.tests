@@ -1,6 +1,12 @@
 import tasks
 import server/scenarios { stored_rows }
+import ./commands { Topic }
+import ./drawn
+import ./narration
 import ./players { argument_of, home, receive, send, start_game, visit_from, with_server }
+import ./rooms { Room }
+import ./samples { view_of }
+import ./wishes
 
 test "no name can steer a terminal, or pass for more than one word" {
   for number in 0..0x11_0000 {
@@ -249,4 +255,28 @@ test "players in different games may share a name" with scenarios {
     code = argument_of("join", send("another bo", "new Bo"))
     expect send("another ann", "join {code} Ann").ends_with("> Sunday morning. What do you do?\n")
   })
+}
+
+// ## On screens
+
+// All that the partner of the named player can be shown in one game, word by word.
+fn words_shown(name: Str) -> List<Text> {
+  deal = wishes.deal(1)
+  var room = Room(deal.wishes)
+  room.sit(:forward, name, "a")
+  room.sit(:backward, "Bo", "b")
+
+  var told = narration.opening(view_of(room, :backward))
+  for step in drawn.accepted(drawn.play_out(room, deal.solution, 1, drawn.careful)) {
+    now = view_of(step.after, :backward)
+    told.add(narration.news(view_of(step.before, :backward), now))
+    for topic in Topic.all { told.add(narration.show(now, topic)) }
+  }
+
+  told.words().map(word => "{word}")
+}
+
+test "every screen prints a name byte for byte as it was typed" {
+  name = each("प्रिया", "น้ำ", "o’neil", "Anne-Marie", "Zoe\u{308}", "Zo\u{eb}")
+  expect words_shown(name) == words_shown("Ann").map(word => word.replace("Ann", name))
 }

@@ -1,9 +1,8 @@
 import ./calendar { Pair, Traveler }
 import ./drawn
 import ./keepsakes { Keepsake }
-import ./model
 import ./rooms { Room }
-import ./samples { deed, flute_story, look, room_after, seated, view_of }
+import ./samples { deed, flute_story, look, room_after, view_of }
 
 // Plays a deed, and returns the lines that each player is shown.
 fn play(edit room: Room, who: Traveler, text: Str) -> Pair<List<Text>> {
@@ -35,6 +34,17 @@ test "a deed is told only to its doer, and the end of a turn to both" {
     "You have the flute.",
     "> Tuesday morning. What do you do?",
   ]
+}
+
+test "a player is told of each move of their own, and of nothing if nothing has changed" (
+  seed: u64,
+) {
+  set_time_limit(120s)
+  for step in drawn.accepted(drawn.game(seed, drawn.wayward)) {
+    before = view_of(step.before, step.who)
+    expect news(before, view_of(step.after, step.who)) != ""
+    expect news(before, before) == ""
+  }
 }
 
 test "on Thursday a handover is asked for by name" {
@@ -205,33 +215,7 @@ test "a reply gives the partner's name as it was typed, even if that's a pronoun
     == "You received the flute from {name}."
 }
 
-// ## Whole games
-
-test "however a game is played, it ends as the model says, and keeps the partner's wishes secret" (
-  seed: u64,
-  reader: Traveler,
-) {
-  set_time_limit(120s)
-  steps = drawn.game(seed, drawn.wayward)
-  var twin = seated(Pair.from(reader, view_of(steps[0].before, reader).own.wishes, []))
-  for step in steps {
-    twin_before = copy twin
-    expect drawn.try_move(edit twin, step.who, step.move) == step.refusal
-    if step.refusal is not none { continue }
-
-    (before, twins) = (view_of(step.before, reader), view_of(twin_before, reader))
-    expect opening(before) == opening(twins)
-
-    told = news(before, view_of(step.after, reader))
-    expect step.after.game.ending() is not none or told == news(twins, view_of(twin, reader))
-    expect step.who != reader or not told.is_empty()
-  }
-
-  game = drawn.final_room(steps).game
-  dead_ends = Keepsake.all.filter_map(thing => model.first_dead_end(game.week.events(), [thing]))
-  named: Int? = if game.ending() is some(:paradox(event)) { event.time } else { none }
-  expect named == dead_ends.min()
-}
+// ## Coming back
 
 // The number of warnings that a player believes are left, after reading all this.
 fn warnings_believed(told: Str) -> Int {
@@ -253,21 +237,6 @@ test "a player who comes back knows what they'd have known by staying" (
     expect warnings_believed(by_staying) == 3 - step.before.game.deja_vus.size
     expect warnings_believed(on_return) == warnings_believed(by_staying)
 
-    expect news(before, before) == ""
     by_staying.add(news(before, view_of(step.after, reader)))
-  }
-}
-
-test "wishes are called secret exactly while the partner's screen leaves them out" (
-  seed: u64,
-  reader: Traveler,
-) {
-  set_time_limit(120s)
-  steps = drawn.accepted(drawn.game(seed, drawn.wayward))
-  for room in [steps[0].before] + steps.map(step => step.after) {
-    view = view_of(room, reader)
-    told = opening(view) + wish_list.tell(view)
-    is_out = look(room, reader.partner()).contains("{view.names.of(reader)} wished to")
-    expect told.contains("can't see") == not is_out
   }
 }

@@ -1,14 +1,37 @@
-// Plays twin games over real connections, and compares every byte that one of the players is sent.
+// Plays twin games, and compares what one of the players is told in each.
 import random
 import server/scenarios
 import ./calendar { Pair }
 import ./commands { Topic }
 import ./drawn
 import ./game { Game }
+import ./narration { news, opening }
 import ./players { key_to, receive, send, serve_games }
-import ./samples
+import ./samples { view_of }
 
 with scenarios
+
+test "however a game is played, a player's screens are the same if their partner has no wishes" (
+  seed: u64,
+  reader: Traveler,
+) {
+  set_time_limit(120s)
+  steps = drawn.game(seed, drawn.wayward)
+  var twin = samples.seated(Pair.from(reader, view_of(steps[0].before, reader).own.wishes, []))
+  for step in steps {
+    earlier_twin = copy twin
+    expect drawn.try_move(edit twin, step.who, step.move) == step.refusal
+    if step.refusal is not none { continue }
+
+    (before, twin_before) = (view_of(step.before, reader), view_of(earlier_twin, reader))
+    expect opening(before) == opening(twin_before)
+    if step.after.game.ending() is none {
+      expect news(before, view_of(step.after, reader)) == news(twin_before, view_of(twin, reader))
+    }
+  }
+}
+
+// ## Over real connections, comparing every byte
 
 const codes: [Str] = ["real", "twin"]
 

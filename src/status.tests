@@ -1,7 +1,12 @@
-// Asks for `status` over the server's connections.
 import tasks
 import server/scenarios { power_loss, set_disk_fault, start, stored_rows }
+import ./calendar { Pair, Traveler }
+import ./drawn { Habits }
+import ./model { Dreamed }
+import ./narration { show }
 import ./players { idle, idle_day, owe_the_flute, play_turn, receive, resume, send, with_game }
+import ./samples { view_of }
+import ./wording
 
 with scenarios
 
@@ -171,4 +176,38 @@ test "the longest name doesn't wrap a line" {
     _ = send("guest", invitation.replace("NAME", "Bo"))
     expect status("guest")[2] == "{name} has come to Monday morning, and has 2 dreams left."
   })
+}
+
+// ## Against the slow model
+
+test "status says what the model does, and names the hour of the next deed" (seed: u64) {
+  set_time_limit(120s)
+  steps = drawn.game(seed, Habits { dreaming: 0.15, waiting: 0.1 })
+  var dreamed = Pair<List<Dreamed>> { forward: [], backward: [] }
+
+  // Each hour that a player has been told is theirs, since their last recorded deed.
+  var promised = Pair<List<Text>> { forward: [], backward: [] }
+  for step in steps {
+    events = step.before.game.week.events()
+    for reader in Traveler.all {
+      lines = show(view_of(step.before, reader), :status).lines().map(line => "{line}")
+      expect lines == model.status(events, dreamed, step.before.game.deja_vus.size, reader)
+      if lines[1].strip_prefix("You have come to ") is some(rest) {
+        promised.of(reader).push_unique(rest.cut(',').0)
+      }
+    }
+
+    recorded =
+      step.after.game.week.events().first_where(event => not events.has(event)) else continue
+    expect replace(edit promised.of(recorded.who), []) == [wording.when(recorded.time)]
+    if step.move is :dream(number) {
+      lived = events.count(event => event.who == step.who)
+      dreamed.of(step.who).push(Dreamed { number, lived })
+    }
+  }
+
+  for reader in Traveler.all {
+    expect show(view_of(drawn.final_room(steps), reader), :status)
+      == "The week is over. Type week to read it again.\n"
+  }
 }
