@@ -9,7 +9,7 @@ pub fn page(view: View, day: Day) -> Text? {
   // **No page for a day that hasn't been reached.**
   claim if result is not none { has_reached(view, day) }
 
-  // Once it has, there's a page just if it comes after Thursday in the reader's week.
+  // Once it has, there's a page just if it comes after Thursday, which has 3 days before it.
   claim if has_reached(view, day) { (result is not none) == (days_before(view.who, day) > 3) }
 
   turn = view.who.turn_of(day)
@@ -24,7 +24,8 @@ pub fn page(view: View, day: Day) -> Text? {
 }
 
 // While the game goes on, a day is reached when both have lived all the turns before it. Once it's
-// over, someone must have recorded an hour of that turn.
+// over, someone must have recorded an hour of that turn. This and `days_before` count for
+// themselves on purpose, with 3 hours to a day and Sunday as day 6, to check `Traveler.turn_of`.
 spec fn has_reached(view: View, day: Day) -> Bool {
   earlier_hours = 3 * days_before(view.who, day)
   if view.ending is none {

@@ -26,12 +26,14 @@ pub type Ending = consistent | paradox(Event)
 
 // Returns none while the game goes on.
 pub fn Game.ending(self) -> Ending? {
-  claim if result is some(:paradox(event)) { paradox.is_impossible(@week, event) }
-  claim if result is some(:consistent) { @week.is_complete() and @week.is_consistent() }
-
-  // A paradox is declared as soon as there is one.
-  claim (result is some(:paradox(_))) == any event: Event { paradox.is_impossible(@week, event) }
-  claim if result is some(:paradox(event)) { paradox.find(@week) == event }
+  // A paradox is declared as soon as there is one, and only then.
+  claim if any event: Event { paradox.is_impossible(@week, event) } {
+    result is some(:paradox(named))
+      and paradox.is_impossible(@week, named)
+      and paradox.find(@week) == named
+  } else {
+    result is none or (result == :consistent and @week.is_complete() and @week.is_consistent())
+  }
 
   if paradox.find(@week) is some(event) { return :paradox(event) }
   if @now(:forward) is none and @now(:backward) is none { :consistent } else { none }
@@ -77,7 +79,7 @@ pub fn Game.hour_today(self, who: Traveler) -> Time? {
     @week.deed(time, who) is none and @has_lived(who, who.hours_before(time))
   }
 
-  claim if @turns_finished() < 7 {
+  claim if @turns_finished() < calendar.days_per_week {
     (result is none) == every time: Time {
       if day_of(time) == @today(who) { @week.deed(time, who) is not none }
     }
@@ -121,10 +123,15 @@ pub fn Game.hour_to_spend(self, who: Traveler) -> Time {
 
 pub fn Game.play(edit self, who: Traveler, deed: Deed) {
   claim if fails { identical(self, old self) }
-  claim if (old self).ending() is not none or (old self).hour_to_play(who) is none {
+
+  // **Refused only for cause.** Outside the player's own hour, every deed is refused. In it, one
+  // that can be done is accepted, and one that can't is refused, unless it breaks a handover.
+  claim if (old self).next_event(who, deed) is some(event) {
     fails
+      == (paradox.is_impossible((old @week).with_event(event), event)
+        and not breaks_handover(old @week, event))
   } else {
-    succeeds or deed is not :wait
+    fails
   }
 
   // A move writes nothing but the mover's own deed, in the hour that they've come to.
@@ -133,24 +140,9 @@ pub fn Game.play(edit self, who: Traveler, deed: Deed) {
       or (writer == who and (old self).hour_to_play(who) == time and @week.deed(time, who) == deed)
   }
 
-  // A move is either recorded or costs one deja vu, so every game comes to an end.
-  claim if succeeds and (old self).hour_to_play(who) is some(time) {
-    (@week.deed(time, who) == deed and @deja_vus == old @deja_vus)
-      or (@week == old @week and @deja_vus.size == old @deja_vus.size + 1)
-  }
-
-  // Nobody loses while they have a second chance.
-  claim if succeeds and old @deja_vus.size < 3 { @ending() is not some(:paradox(_)) }
-
-  // **Refused only for cause.** In the player's own hour, a deed that can be done is accepted. One
-  // that can't is refused, unless it counts as breaking a handover.
-  claim if (old self).next_event(who, deed) is some(event) {
-    fails
-      == (paradox.is_impossible((old @week).with_event(event), event)
-        and not breaks_handover(old @week, event))
-  }
-
-  // **Deja vu comes exactly when it's due,** and is about the deed that was tried.
+  // **Deja vu comes exactly when it's due,** and is about the deed that was tried. Any other move
+  // is recorded, so every game comes to an end. These claims say 3 rather than `max_deja_vus` on
+  // purpose, to check that constant.
   claim if succeeds and (old self).next_event(who, deed) is some(event) {
     tried = (old @week).with_event(event)
     if old @deja_vus.size < 3 and not foresight.is_savable(tried) {
@@ -161,6 +153,9 @@ pub fn Game.play(edit self, who: Traveler, deed: Deed) {
       @week == tried and @deja_vus == old @deja_vus
     }
   }
+
+  // Nobody loses while they have a second chance.
+  claim if succeeds and old @deja_vus.size < 3 { @ending() is not some(:paradox(_)) }
 
   // The harm that must never happen: a pair has a good week in mind, and the game gets in its way.
   claim every plan: History {

@@ -13,6 +13,8 @@ pub data Meeting {
 
 // Returns none unless the reader is living Thursday.
 pub fn seen_by(game: Game, reader: Traveler) -> Meeting? {
+  // Thursday follows 3 turns, and ends once 12 hours are lived. These are written out on purpose,
+  // to check the calendar's arithmetic.
   claim (result is not none) == (game.turns_finished() == 3 and game.hours_lived(reader) < 12)
   claim if result is some(seen) { game.now(reader) == seen.now }
 

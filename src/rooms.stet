@@ -21,7 +21,7 @@ pub type Room {
   dreams: Pair<List<Dream>> = Pair { forward: [], backward: [] },  // each dreamer's, oldest first
   pub last_used: Moment = Moment.epoch(),
 }
-  // **Two dreams at most.**
+  // **Two dreams at most.** It says 2 rather than `max_dreams` on purpose, to check that constant.
   claim @dreams.forward.size <= 2 and @dreams.backward.size <= 2
 
 pub Room is store.Row
@@ -140,7 +140,7 @@ pub fn Room.dream(edit self, who: Traveler, number: WishNumber) {
   claim if succeeds { @has_dreams_after(old self, who, :dream(number)) }
 
   // The harm that must never happen: a dream is spent, and it's out at once, or has no turn to
-  // arrive in.
+  // arrive in. Turn 7 is the last, which is written out to check the code's own count.
   claim every dream in @dreams.of(who)[(old @dreams).of(who).size..] {
     (old @game).turns_finished() < dream.turn(who) < 7
   }
@@ -154,7 +154,8 @@ pub fn Room.dream(edit self, who: Traveler, number: WishNumber) {
   if not is_stopped_by_deja_vu { @dreams.of(who).push(dream) }
 }
 
-// Whether the rules for dreams have nothing against a move.
+// Whether the rules for dreams have nothing against a move. The numbers are README.md's, written
+// out to check the code's: turn 7 begins once 6 are finished, and a player has 2 dreams.
 pub spec fn Room.allows(self, who: Traveler, move: Move) -> Bool {
   wish = @wish_behind(who, move) else return true
   @game.turns_finished() < 6
