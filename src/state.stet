@@ -30,50 +30,63 @@ pub const database = saved_state.Database<State>.new()
 pub State is saved_state.Stored {
   // This runs after every change, and nothing is saved if a rule is broken.
   fn rules(before: State, after: State, edit tx: saved_state.Tx) {
-    records_stand = after.rooms.all_changes(before.rooms, (_, old_room, new_room) => {
-      (some(earlier), some(later)) = (old_room, new_room) else return true
-      later.game.week.preserves(earlier.game.week)
-    })
-
-    kept_records = tx.keeps_rule("a recorded event is never changed", records_stand)
+    kept_records =
+      tx.keeps_rule("a recorded event is never changed", holds(before, after, record_stands))
     proved require kept_records
 
-    players_stay = after.rooms.all_changes(before.rooms, (_, old_room, new_room) => {
-      (some(earlier), some(later)) = (old_room, new_room) else return true
-      later.keeps_players_of(earlier)
-    })
-
-    kept_players = tx.keeps_rule("a player keeps their seat, key and wishes", players_stay)
+    kept_players =
+      tx.keeps_rule("a player keeps their seat, key and wishes", holds(before, after, players_stay))
     proved require kept_players
 
-    dreams_stay = after.rooms.all_changes(before.rooms, (_, old_room, new_room) => {
-      (some(earlier), some(later)) = (old_room, new_room) else return true
-      later.keeps_dreams_of(earlier)
-    })
-
-    kept_dreams = tx.keeps_rule("a dream is never lost or changed", dreams_stay)
+    kept_dreams =
+      tx.keeps_rule("a dream is never lost or changed", holds(before, after, dreams_stay))
     proved require kept_dreams
 
-    // A game that was full already may have been saved before this rule.
-    names_differ = after.rooms.all_changes(before.rooms, (_, old_room, new_room) => {
-      later = new_room else return true
-      (old_room is some(earlier) and earlier.free_seat() is none) or not later.has_namesakes()
-    })
-
-    kept_names = tx.keeps_rule("nobody joins a partner of the same name", names_differ)
+    kept_names =
+      tx.keeps_rule("nobody joins a partner of the same name", holds(before, after, names_differ))
     proved require kept_names
 
-    now = tx.now
-    games_last = after.rooms.all_changes(before.rooms, (_, old_room, new_room) => {
-      match (old_room, new_room) {
-        (_, some(saved)) => saved.last_used == now
-        (some(removed), none) => now - removed.last_used >= 24h * 30
-        (none, none) => true
-      }
-    })
-
-    kept_games = tx.keeps_rule("a game lasts thirty days from its last change", games_last)
+    kept_games = tx.keeps_rule(
+      "a game lasts thirty days from its last change",
+      holds(before, after, (old_room, new_room) => game_lasts(old_room, new_room, tx.now)),
+    )
     proved require kept_games
+  }
+}
+
+// Whether a rule is true of each room that changed. The rule gets the old room, which is none if
+// it's being added, and the new one, which is none if it's being removed.
+inline fn holds(before: State, after: State, rule: fn(Room?, Room?) -> Bool) -> Bool {
+  after.rooms.all_changes(before.rooms, (_, old_room, new_room) => rule(old_room, new_room))
+}
+
+fn record_stands(old_room: Room?, new_room: Room?) -> Bool {
+  (some(earlier), some(later)) = (old_room, new_room) else return true
+  later.game.week.preserves(earlier.game.week)
+}
+
+fn players_stay(old_room: Room?, new_room: Room?) -> Bool {
+  (some(earlier), some(later)) = (old_room, new_room) else return true
+  later.keeps_players_of(earlier)
+}
+
+fn dreams_stay(old_room: Room?, new_room: Room?) -> Bool {
+  (some(earlier), some(later)) = (old_room, new_room) else return true
+  later.keeps_dreams_of(earlier)
+}
+
+// A game that was full already may have been saved before this rule.
+fn names_differ(old_room: Room?, new_room: Room?) -> Bool {
+  later = new_room else return true
+  (old_room is some(earlier) and earlier.free_seat() is none) or not later.has_namesakes()
+}
+
+// The thirty days are written out on purpose, so that a shorter `room_lifetime` fails the proof.
+fn game_lasts(old_room: Room?, new_room: Room?, now: Moment) -> Bool {
+  match (old_room, new_room) {
+    (_, some(saved)) => saved.last_used == now
+    (some(removed), none) => now - removed.last_used >= 24h * 30
+    (none, none) => true
   }
 }
 
