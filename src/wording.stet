@@ -1,7 +1,7 @@
 // Puts deeds and wishes into words, openly or as a diary's hints.
 import unicode
 import unicode/wrapping
-import ./calendar { Hour, Time, day_of, hour_of, hours_per_week }
+import ./calendar { Day, Hour, Time, Traveler, day_of, hour_of }
 import ./dreams { Dream }
 import ./history { Event }
 import ./keepsakes { Deed, Keepsake }
@@ -44,10 +44,7 @@ pub fn fact(deed: Deed, partner: Str) -> Text {
 }
 
 // A diary is written by a deed's doer, and a reply is spoken to them.
-pub table Voice | i: Str | my: Str | our: Str {
-  first_person  | "I"    | "my"    | "our"
-  second_person | "you"  | "your"  | "your"
-}
+pub type Voice = first_person | second_person
 
 // A deed as a story would tell it, to follow that voice's "I" or "You". The dreams are the doer's.
 pub fn story(event: Event, voice: Voice, partner: Str, dreamed: [Dream]) -> Text {
@@ -111,47 +108,66 @@ table mending(keepsake: Keepsake) -> Str {
   :camera    => "patched the camera's bellows"
 }
 
-fn using(keepsake: Keepsake, voice: Voice) -> Text {
-  match keepsake {
-    :harmonica => "played the harmonica on the harbor wall"
-    :flute => "played a half-remembered lullaby on the flute"
-    :fiddle => "played the fiddle until the neighbors danced"
-    :spyglass => "followed a far sail with the spyglass"
-    :locket => "opened the locket, and knew both faces"
-    :camera => "photographed {voice.our} two chairs with the camera"
-  }
+table using(keepsake: Keepsake, voice: Voice) -> Str {
+  :harmonica | _              => "played the harmonica on the harbor wall"
+  :flute     | _              => "played a half-remembered lullaby on the flute"
+  :fiddle    | _              => "played the fiddle until the neighbors danced"
+  :spyglass  | _              => "followed a far sail with the spyglass"
+  :locket    | _              => "opened the locket, and knew both faces"
+  :camera    | :first_person  => "photographed our two chairs with the camera"
+  :camera    | :second_person => "photographed your two chairs with the camera"
 }
 
 fn pastime(event: Event, voice: Voice, dreamed: [Dream]) -> Str {
   if dreamed.any(dream => dream.time == event.time) { return "dozed, and dreamed" }
-  pastimes[Int(voice)][event.time][Int(event.who)]
+  usual_pastime(day_of(event.time), hour_of(event.time), event.who, voice)
 }
 
-const pastimes: List<[[Text; 2]; hours_per_week]> = Voice.all.map(voice => pastimes_in(voice))
-
 // How each hour of the week goes by for each traveler, if they wait.
-fn pastimes_in(voice: Voice) -> [[Text; 2]; hours_per_week] {
-  [
-    ["opened all the shutters", "slept late"],
-    ["watched the ferry come in", "packed a small bag"],
-    ["set two cups out, by habit", "practiced saying goodbye"],
-    ["listened to the rain", "looked for the umbrella"],
-    ["put pans under the leaks", "got thoroughly wet"],
-    ["kept the soup warm", "dried {voice.my} shoes by the stove"],
-    ["walked into the fog", "listened to the foghorn"],
-    ["began a long novel", "read the last chapter first"],
-    ["thought {voice.i} heard the gate", "came home late, and quietly"],
-    ["let the tea go cold", "burned the toast"],
-    ["sat in the sun on the steps", "dozed under the pear tree"],
-    ["wished the clock would stop", "turned the clock to the wall"],
-    ["wrote half a letter", "wandered through the market"],
-    ["skimmed stones", "ate plums on the quay"],
-    ["watched the tide turn", "counted the boats home"],
-    ["hung out the washing", "chased the washing down the lane"],
-    ["tied down the shutters", "leaned into the wind"],
-    ["counted the thunderclaps", "waited out the storm"],
-    ["swept up the leaves", "lay listening to the bells"],
-    ["followed footprints in the sand", "walked the length of the beach"],
-    ["saw a lamp in {voice.our} window", "left the lamp burning"],
-  ]
+table usual_pastime(day: Day, hour: Hour, who: Traveler, voice: Voice) -> Str {
+  :monday    | :morning   | :forward  | _              => "opened all the shutters"
+  :monday    | :morning   | :backward | _              => "slept late"
+  :monday    | :afternoon | :forward  | _              => "watched the ferry come in"
+  :monday    | :afternoon | :backward | _              => "packed a small bag"
+  :monday    | :evening   | :forward  | _              => "set two cups out, by habit"
+  :monday    | :evening   | :backward | _              => "practiced saying goodbye"
+  :tuesday   | :morning   | :forward  | _              => "listened to the rain"
+  :tuesday   | :morning   | :backward | _              => "looked for the umbrella"
+  :tuesday   | :afternoon | :forward  | _              => "put pans under the leaks"
+  :tuesday   | :afternoon | :backward | _              => "got thoroughly wet"
+  :tuesday   | :evening   | :forward  | _              => "kept the soup warm"
+  :tuesday   | :evening   | :backward | :first_person  => "dried my shoes by the stove"
+  :tuesday   | :evening   | :backward | :second_person => "dried your shoes by the stove"
+  :wednesday | :morning   | :forward  | _              => "walked into the fog"
+  :wednesday | :morning   | :backward | _              => "listened to the foghorn"
+  :wednesday | :afternoon | :forward  | _              => "began a long novel"
+  :wednesday | :afternoon | :backward | _              => "read the last chapter first"
+  :wednesday | :evening   | :forward  | :first_person  => "thought I heard the gate"
+  :wednesday | :evening   | :forward  | :second_person => "thought you heard the gate"
+  :wednesday | :evening   | :backward | _              => "came home late, and quietly"
+  :thursday  | :morning   | :forward  | _              => "let the tea go cold"
+  :thursday  | :morning   | :backward | _              => "burned the toast"
+  :thursday  | :afternoon | :forward  | _              => "sat in the sun on the steps"
+  :thursday  | :afternoon | :backward | _              => "dozed under the pear tree"
+  :thursday  | :evening   | :forward  | _              => "wished the clock would stop"
+  :thursday  | :evening   | :backward | _              => "turned the clock to the wall"
+  :friday    | :morning   | :forward  | _              => "wrote half a letter"
+  :friday    | :morning   | :backward | _              => "wandered through the market"
+  :friday    | :afternoon | :forward  | _              => "skimmed stones"
+  :friday    | :afternoon | :backward | _              => "ate plums on the quay"
+  :friday    | :evening   | :forward  | _              => "watched the tide turn"
+  :friday    | :evening   | :backward | _              => "counted the boats home"
+  :saturday  | :morning   | :forward  | _              => "hung out the washing"
+  :saturday  | :morning   | :backward | _              => "chased the washing down the lane"
+  :saturday  | :afternoon | :forward  | _              => "tied down the shutters"
+  :saturday  | :afternoon | :backward | _              => "leaned into the wind"
+  :saturday  | :evening   | :forward  | _              => "counted the thunderclaps"
+  :saturday  | :evening   | :backward | _              => "waited out the storm"
+  :sunday    | :morning   | :forward  | _              => "swept up the leaves"
+  :sunday    | :morning   | :backward | _              => "lay listening to the bells"
+  :sunday    | :afternoon | :forward  | _              => "followed footprints in the sand"
+  :sunday    | :afternoon | :backward | _              => "walked the length of the beach"
+  :sunday    | :evening   | :forward  | :first_person  => "saw a lamp in our window"
+  :sunday    | :evening   | :forward  | :second_person => "saw a lamp in your window"
+  :sunday    | :evening   | :backward | _              => "left the lamp burning"
 }
