@@ -64,8 +64,11 @@ pub fn scene(view: View) -> Text {
 pub fn news(before: View, view: View) -> Text {
   (earlier, game) = (before.game, view.game)
   var text = ""
-  for deja_vu in game.deja_vus[earlier.deja_vus.size..] { text.add(shiver(view, deja_vu)) }
-  if not text.is_empty() { text.add(chances(game.deja_vus_left())) }
+  for deja_vu in game.deja_vus[earlier.deja_vus.size..] {
+    text.add(announce_deja_vu(view, deja_vu))
+  }
+
+  if not text.is_empty() { text.add(warnings_left_after_deja_vu(game.deja_vus_left())) }
 
   for lived in earlier.hours_lived(view.who)..game.hours_lived(view.who) {
     event = game.week.event(view.who.time_after(lived), view.who) else panic("that hour was lived")
@@ -113,39 +116,42 @@ fn obligation(view: View, time: Time) -> Text {
   event = view.game.week.event(time, view.who.partner()) else return ""
   some(:handle(verb, keepsake)) = event.deed.counterpart() else return ""
   if day_of(time) is not :thursday {
-    return "Now you must {verb.name}: \"{wording.hint(event)}\"\n"
+    return "Now you must {verb.name}: \"{wording.hint(event, view.arrived_dreams)}\"\n"
   }
 
   gesture = if verb is :give { "asks for" } else { "holds out" }
   "Now you must {verb.name}: {view.partner_name()} {gesture} the {keepsake.name}.\n"
 }
 
-// ## Second chances
+// ## Deja vu
 
-fn shiver(view: View, deja_vu: DejaVu) -> Text {
+// Only the player who had it is told why.
+fn announce_deja_vu(view: View, deja_vu: DejaVu) -> Text {
   if deja_vu.attempt.who != view.who {
     return "Somewhere in the week, {view.partner_name()} has deja vu.\n"
   }
 
-  "Deja vu! You stop yourself just in time.\n{danger(view, deja_vu.endangered)}"
+  "Deja vu! You stop yourself just in time.\n{reason_for_deja_vu(view, deja_vu.endangered)}"
 }
 
-fn danger(view: View, endangered: Event?) -> Text {
+fn reason_for_deja_vu(view: View, endangered: Event?) -> Text {
   event =
     endangered else return "It would leave too few hours to prepare all that's been recorded.\n"
   (partner, when) = (view.partner_name(), wording.when(event.time))
   if event.who == view.who {
     paragraph("It would undo {when}, when you {wording.fact(event.deed, partner)}.")
   } else {
-    "It would undo what {partner} wrote about {when}:\n  \"{wording.hint(event)}\"\n"
+    hint = wording.hint(event, view.arrived_dreams)
+    "It would undo what {partner} wrote about {when}:\n  \"{hint}\"\n"
   }
-}
-
-fn chances(left: Int) -> Text {
-  if left == 0 { "That was the last warning for you both.\n" } else { warnings_left(left) }
 }
 
 fn warnings_left(left: Int) -> Text {
   if left == 0 { return "The two of you have no warnings left.\n" }
   "The two of you have {left.with_noun("warning", "warnings")} left.\n"
+}
+
+// The same count, as it's told just after one is spent.
+fn warnings_left_after_deja_vu(left: Int) -> Text {
+  if left == 0 { "That was the last warning for you both.\n" } else { warnings_left(left) }
 }

@@ -57,8 +57,8 @@ pub fn story(event: Event, voice: Voice, partner: Str, dreamed: [Dream]) -> Text
   }
 }
 
-// A line of the doer's diary, as their partner reads it. Only a wait's line needs their dreams.
-pub fn hint(event: Event, dreamed: [Dream] = []) -> Text {
+// A line of the doer's diary, as their partner reads it. The dreams are the doer's.
+pub fn hint(event: Event, dreamed: [Dream]) -> Text {
   :handle(verb, keepsake) = event.deed else return "I {pastime(event, :first_person, dreamed)}."
   thing = clue(keepsake, hour_of(event.time))
   match verb {

@@ -1,7 +1,7 @@
 import ./keepsakes { Verb }
 import ./samples { event }
 
-expect hint(event("friday evening backward: receive flute"))
+expect hint(event("friday evening backward: receive flute"), [])
   == "You put something that smelled of lavender into my hands."
 
 expect story(event("monday morning forward: mend fiddle"), :first_person, "Bo", [])
@@ -17,16 +17,17 @@ test "a hint says what was done, but not to which keepsake" {
     (Verb.give, "I held out something"),
     (Verb.receive, "You put something"),
   )
-  line = hint(Event { time: each(0..3), who: :forward, deed: :handle(verb, each(Keepsake.all)) })
+  line =
+    hint(Event { time: each(0..3), who: :forward, deed: :handle(verb, each(Keepsake.all)) }, [])
   expect line.contains(words)
   expect Keepsake.all.all(keepsake => not line.contains(keepsake.name))
 }
 
 // The keepsakes for which the diary would say the same.
 fn lookalikes(keepsake: Keepsake, verb: Verb, time: Time) -> List<Keepsake> {
-  line = hint(Event { time, who: :forward, deed: :handle(verb, keepsake) })
+  line = hint(Event { time, who: :forward, deed: :handle(verb, keepsake) }, [])
   Keepsake.all.filter(
-    other => hint(Event { time, who: :forward, deed: :handle(verb, other) }) == line
+    other => hint(Event { time, who: :forward, deed: :handle(verb, other) }, []) == line
   )
 }
 
