@@ -1,5 +1,6 @@
 // Prints a finished week from both points of view, with each keepsake's history.
 import ./calendar { Day, Traveler, day_of, hour_of, hours_per_week }
+import ./dreams { Dream }
 import ./game { Ending }
 import ./history { Event }
 import ./keepsakes { Keepsake }
@@ -26,19 +27,19 @@ pub fn point_of_view(view: View, who: Traveler) -> Text {
   own = view.game.week.events().filter(event => event.who == who)
   if own.is_empty() { return "\n{view.names.of(who)} has recorded nothing.\n" }
 
+  (partner, dreamed) = (view.names.of(who.partner()), secrets_of(view, who).dreams)
   lived = own.sorted_by(event => who.hours_before(event.time))
   var text = "\n=== The week as {view.names.of(who)} lived it ===\n"
   for day in lived.chunks(calendar.hours_per_day) {
-    sentences = day.map(event => sentence(view, event))
+    sentences = day.map(event => sentence(event, partner, dreamed))
     text.add(paragraph(sentences.join(" "), label: day_of(day[0].time).title.pad_end(11)))
   }
 
   text
 }
 
-fn sentence(view: View, event: Event) -> Text {
-  partner = view.names.of(event.who.partner())
-  story = wording.story(event, :first_person, partner, secrets_of(view, event.who).dreams)
+fn sentence(event: Event, partner: Str, dreamed: [Dream]) -> Text {
+  story = wording.story(event, :first_person, partner, dreamed)
   match hour_of(event.time) {
     :morning => "I {story}."
     :afternoon => "Later I {story}."
