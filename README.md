@@ -142,7 +142,7 @@ The server is for strangers, but isn't meant to withstand a determined attacker.
 
 `stet prove` checks the proofs, and `stet test --scripts` runs the tests.
 
-In short, it's proved that a recorded event never changes, that no keepsake is in two places in a finished week, and that a paradox is declared exactly when a recorded event can't happen. The proofs are about the game as it's stored, and each player's *view*: the facts that their screens are made from. Reading commands, printing screens and the connections are only tested.
+In short, it's proved that a recorded event never changes, that no keepsake is in two places in a week that ends without a paradox, and that a paradox is declared exactly when a recorded event can't happen. The proofs are about the game as it's stored, and each player's *view*: the facts that their screens are made from. Reading commands, printing screens and the connections are only tested.
 
 The proofs take the store's tables and SHA-256 on trust. Most are about calls that return, so they don't rule out a panic, or a search that outruns a connection's limits.
 
